@@ -1,0 +1,21 @@
+# Notes
+
+## Open questions about the spec
+- **Should an answer that contradicts earlier ones be kept?** The spec only says that contradictions
+  are traced to their sources. Here it's refused, with the chain of answers that it contradicts, so
+  that nothing is ever inferred from answers that can't all be true. The researcher withdraws a wrong
+  one and answers again. A survey that wants to leave a dispute open has to keep the refused answer.
+- **Is a pair asked again after "unsure"?** Here it isn't, until that answer is withdrawn. Other
+  pairs from the same two groups are still asked, since the answer implies nothing about them.
+
+## Rules that must always hold
+1. **Only answers merge.** Two records are in one group exactly when a chain of "same" answers joins
+   them. Similar spelling never does, however high its score.
+2. **I'm never asked what my answers already settle,** and no pair that's still open is left out.
+3. **"Unsure" implies nothing.** It changes no group and no known difference.
+4. **Withdrawing an answer leaves exactly what the remaining answers support,** as if I had never
+   given it.
+5. **No group holds two records that I said are different.** An answer that would contradict my
+   earlier ones is refused and changes nothing, and I'm shown which ones.
+6. **Every inference has a chain** that leads from one record to the other, by answers that still
+   stand.
