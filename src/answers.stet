@@ -1,0 +1,25 @@
+// The terms that the library shares with its caller.
+
+// The caller's own key for a name record. The library needs to know nothing else about one.
+pub type RecordId = distinct u64
+
+// The caller's own key for an answer, by which it can find who gave it, and on what evidence.
+pub type AnswerId = distinct u64
+
+pub type Reply = same | different | unsure
+
+// What the researcher said about two records. Their order doesn't matter.
+pub data Answer { id: AnswerId, first: RecordId, second: RecordId, reply: Reply }
+
+// Why an answer wasn't taken in. The survey is left as it was.
+pub type Refusal =
+  // Another answer that stands has this id.
+  | id_in_use(AnswerId)
+
+Refusal is Shown {
+  fn text(self) -> Text {
+    match self {
+      :id_in_use(id) => "there's already an answer {id}"
+    }
+  }
+}

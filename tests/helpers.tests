@@ -1,0 +1,18 @@
+// Short ways to write a test's records and answers.
+
+import ../sameplace { Survey }
+import ../src/answers { Answer, AnswerId, RecordId, Reply }
+
+pub fn record(number: Int) -> RecordId { RecordId(u64(number)) }
+
+pub fn records(numbers: [Int]) -> List<RecordId> { numbers.map(record) }
+
+pub fn said(id: Int, first: Int, reply: Reply, second: Int) -> Answer {
+  Answer { id: AnswerId(u64(id)), first: record(first), second: record(second), reply }
+}
+
+pub fn survey_of(answers: [Answer]) -> Survey {
+  var survey = Survey.new()
+  for answer in answers { survey.answer(answer) }
+  survey
+}
