@@ -1,6 +1,6 @@
 // Works out which name records mean one place, from a researcher's answers.
 
-import ./src/answers { Answer, RecordId, Refusal }
+import ./src/answers { Answer, RecordId, Refusal, Relation }
 import ./src/knowledge { Knowledge }
 
 // What's known about a survey's records.
@@ -15,6 +15,9 @@ export fn Survey.answer(edit self, answer: Answer) fails Refusal { @knowledge.ad
 // Returns the answers that stand, in order of id.
 export fn Survey.answers(self) -> List<Answer> { @knowledge.book.all() }
 
+// Says whether the answers settle two records, directly or by inference.
+export fn Survey.relation(self, a: RecordId, b: RecordId) -> Relation { @knowledge.relation(a, b) }
+
 // Returns the records that are known to mean the same place as this one, including itself, in order
 // of id.
 export fn Survey.group(self, record: RecordId) -> List<RecordId> {
@@ -24,3 +27,9 @@ export fn Survey.group(self, record: RecordId) -> List<RecordId> {
 // Returns the groups of two or more records, in order of their lowest ids. Any other record is in a
 // group of its own.
 export fn Survey.groups(self) -> List<List<RecordId>> { @knowledge.groups.merged() }
+
+// Returns the groups that are known to be other places than this record's, in order of their lowest
+// ids.
+export fn Survey.different_from(self, record: RecordId) -> List<List<RecordId>> {
+  @knowledge.different_from(record)
+}

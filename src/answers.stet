@@ -11,15 +11,26 @@ pub type Reply = same | different | unsure
 // What the researcher said about two records. Their order doesn't matter.
 pub data Answer { id: AnswerId, first: RecordId, second: RecordId, reply: Reply }
 
+// What the answers that stand say about two records, taken together.
+pub type Relation = same | different | unknown
+
+// Two records, in no order.
+pub data Pair { low: RecordId, high: RecordId }
+
+pub fn Pair.new(a: RecordId, b: RecordId) -> Pair { Pair { low: min(a, b), high: max(a, b) } }
+
 // Why an answer wasn't taken in. The survey is left as it was.
 pub type Refusal =
   // Another answer that stands has this id.
   | id_in_use(AnswerId)
+  // The answers that stand settle the opposite.
+  | contradiction
 
 Refusal is Shown {
   fn text(self) -> Text {
     match self {
       :id_in_use(id) => "there's already an answer {id}"
+      :contradiction => "that contradicts earlier answers"
     }
   }
 }

@@ -1,7 +1,7 @@
 // Divides the records into groups. Each group is known by one of its members, its leader. A record
 // that has never been merged leads a group of one, and takes no memory.
 
-import ./answers { RecordId }
+import ./answers { Pair, RecordId }
 import ./index { Index }
 
 // Each follower points straight to its leader, unlike in union-find, so a lookup edits nothing.
@@ -12,6 +12,9 @@ pub fn Groups.new() -> Groups { Groups { leaders: Map(), followers: Index.new() 
 pub fn Groups.leader(self, record: RecordId) -> RecordId { @leaders.get(record) else record }
 
 pub fn Groups.are_together(self, a: RecordId, b: RecordId) -> Bool { @leader(a) == @leader(b) }
+
+// Returns a key that's shared by every pair of records from the same two groups.
+pub fn Groups.leaders_of(self, a: RecordId, b: RecordId) -> Pair { Pair(@leader(a), @leader(b)) }
 
 // Returns the whole of a record's group, in order of id.
 pub fn Groups.members(self, record: RecordId) -> List<RecordId> {

@@ -1,19 +1,79 @@
 // Keeps the answers together with what follows from them.
 
-import ./answers { Answer, Refusal }
+import ./answers { Answer, AnswerId, Pair, RecordId, Refusal, Relation, Reply }
 import ./book { Book }
 import ./groups { Groups }
+import ./index { Index }
 
-pub type Knowledge { pub readonly book: Book, pub readonly groups: Groups }
+// Each "different" answer, under the leaders of the two groups that it keeps apart.
+type Differences = Index<Pair, AnswerId>
 
-pub fn Knowledge.new() -> Knowledge { Knowledge { book: Book.new(), groups: Groups.new() } }
+pub type Knowledge {
+  pub readonly book: Book,
+  pub readonly groups: Groups,
+  differences: Differences,
+}
+
+pub fn Knowledge.new() -> Knowledge {
+  Knowledge { book: Book.new(), groups: Groups.new(), differences: Index.new() }
+}
+
+pub fn Knowledge.relation(self, a: RecordId, b: RecordId) -> Relation {
+  if @groups.are_together(a, b) { return :same }
+  if @differences.count(@groups.leaders_of(a, b)) > 0 { :different } else { :unknown }
+}
+
+// Returns the groups that are known to differ from a record's, in order of their lowest ids.
+pub fn Knowledge.different_from(self, record: RecordId) -> List<List<RecordId>> {
+  var leaders = Set<RecordId>()
+  for answer in @book.about(@groups.members(record)) {
+    if answer.reply is not :different { continue }
+    other = if @groups.are_together(record, answer.first) { answer.second } else { answer.first }
+    leaders.add(@groups.leader(other))
+  }
+
+  leaders.map(leader => @groups.members(leader)).sorted()
+}
+
+table contradicts(reply: Reply, known: Relation) -> Bool {
+  :same      | :different => true
+  :different | :same      => true
+  _          | _          => false
+}
 
 pub fn Knowledge.add(edit self, answer: Answer) {
+  known = @relation(answer.first, answer.second)
   if @book.answers.has(answer.id) { fail Refusal.id_in_use(answer.id) }
+  if contradicts(answer.reply, known) { fail Refusal.contradiction }
 
   @book.add(answer)
-  if answer.reply is :same {
-    (moving, staying) = @groups.smaller_first(answer.first, answer.second)
-    @groups.merge(moving, staying)
+  match answer.reply {
+    :same if known is :unknown => {
+      (moving, staying) = @groups.smaller_first(answer.first, answer.second)
+      affected = @book.about(@groups.members(moving))
+      unfile(edit @differences, affected, @groups)
+      @groups.merge(moving, staying)
+      file(edit @differences, affected, @groups)
+    }
+    :different => file(edit @differences, [answer], @groups)
+    :same | :unsure => {}
+  }
+}
+
+// Adds the "different" answers among these.
+fn file(edit differences: Differences, answers: [Answer], groups: Groups) {
+  for answer in answers {
+    if answer.reply is :different {
+      differences.add(groups.leaders_of(answer.first, answer.second), answer.id)
+    }
+  }
+}
+
+// Takes out the "different" answers among these. That has to be done before their leaders change.
+fn unfile(edit differences: Differences, answers: [Answer], groups: Groups) {
+  for answer in answers {
+    if answer.reply is :different {
+      differences.remove(groups.leaders_of(answer.first, answer.second), answer.id)
+    }
   }
 }

@@ -1,0 +1,95 @@
+// Compares a survey with a model that infers nothing. It tries every way of giving the records
+// places, keeps those that the answers allow, and calls a pair settled if they all agree on it.
+
+import ../sameplace { Survey }
+import ../src/answers { Answer, RecordId, Relation, Reply }
+import ./helpers { record, records, said }
+
+const record_count = 6
+
+// With so few records, generated steps often meet.
+type Number = Int where 0 <= it < record_count
+type Step = answer(Number, Reply, Number)
+
+// The place of each record.
+type World = List<Int>
+
+// A record is either at a place that an earlier one has, or at the next new one.
+fn list_worlds() -> List<World> {
+  var worlds: List<World> = [[]]
+  for _ in 0..record_count {
+    var longer = List<World>()
+    for world in worlds {
+      for place in 0..=(world.max() else -1) + 1 { longer.push(world + [place]) }
+    }
+
+    worlds = longer
+  }
+
+  worlds
+}
+
+const all_worlds: List<World> = list_worlds()
+
+expect all_worlds.size == 203  // The sixth Bell number.
+
+fn is_one_place(world: World, a: RecordId, b: RecordId) -> Bool { world[Int(a)] == world[Int(b)] }
+
+fn allows(answer: Answer, world: World) -> Bool {
+  match answer.reply {
+    :same => is_one_place(world, answer.first, answer.second)
+    :different => not is_one_place(world, answer.first, answer.second)
+    :unsure => true
+  }
+}
+
+fn worlds_allowed_by(answers: [Answer]) -> List<World> {
+  all_worlds.filter(world => answers.all(answer => allows(answer, world)))
+}
+
+fn relation_in(worlds: [World], a: RecordId, b: RecordId) -> Relation {
+  if worlds.all(world => is_one_place(world, a, b)) { return :same }
+  if worlds.any(world => is_one_place(world, a, b)) { :unknown } else { :different }
+}
+
+type Model { answers: List<Answer> = [] }
+
+fn take_step(edit survey: Survey, edit model: Model, step: Step, id: Int) {
+  match step {
+    :answer(a, reply, b) => {
+      answer = said(id, a, reply, b)
+      if worlds_allowed_by(model.answers + [answer]).is_empty() {
+        expect survey.answer(answer) fails :contradiction
+      } else {
+        survey.answer(answer)
+        model.answers.push(answer)
+      }
+    }
+  }
+}
+
+fn expect_agreement(survey: Survey, model: Model) {
+  expect survey.answers() == model.answers
+
+  worlds = worlds_allowed_by(model.answers)
+  everyone = List.filled_by(record_count, record)
+  group_of_each = everyone.map(a => everyone.filter(b => relation_in(worlds, a, b) is :same))
+  var groups = group_of_each.sorted()
+  groups.dedup()
+  expect survey.groups() == groups.filter(group => group.size > 1)
+
+  for at, a in everyone {
+    expect survey.group(a) == group_of_each[at]
+    expect survey.different_from(a)
+      == groups.filter(group => relation_in(worlds, a, group[0]) is :different)
+    for b in everyone { expect survey.relation(a, b) == relation_in(worlds, a, b) }
+  }
+}
+
+test "a survey agrees with the model after every step" (steps: List<Step>) {
+  var survey = Survey.new(), model = Model {}
+  for id, step in steps {
+    take_step(edit survey, edit model, step, id)
+    expect_agreement(survey, model)
+  }
+}
