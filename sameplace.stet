@@ -1,6 +1,6 @@
 // Works out which name records mean one place, from a researcher's answers.
 
-import ./src/answers { Answer, RecordId, Refusal, Relation }
+import ./src/answers { Answer, Link, RecordId, Refusal, Relation }
 import ./src/knowledge { Knowledge }
 
 // What's known about a survey's records.
@@ -17,6 +17,13 @@ export fn Survey.answers(self) -> List<Answer> { @knowledge.book.all() }
 
 // Says whether the answers settle two records, directly or by inference.
 export fn Survey.relation(self, a: RecordId, b: RecordId) -> Relation { @knowledge.relation(a, b) }
+
+// Returns a shortest chain of answers that settles two records, or none if they aren't settled.
+// Every link is "same", apart from exactly one "different" if the records are different places. The
+// chain from a record to itself is empty.
+export fn Survey.explain(self, from: RecordId, to: RecordId) -> List<Link>? {
+  @knowledge.explain(from, to)
+}
 
 // Returns the records that are known to mean the same place as this one, including itself, in order
 // of id.

@@ -14,6 +14,14 @@ pub data Answer { id: AnswerId, first: RecordId, second: RecordId, reply: Reply 
 // What the answers that stand say about two records, taken together.
 pub type Relation = same | different | unknown
 
+// One answer in a chain, turned to face the way that the chain goes.
+pub data Link { answer: AnswerId, from: RecordId, to: RecordId, reply: Reply }
+
+// Returns the link that ends at one of an answer's two records.
+pub fn Answer.link_to(self, to: RecordId) -> Link {
+  Link { answer: @id, from: if to == @second { @first } else { @second }, to, reply: @reply }
+}
+
 // Two records, in no order.
 pub data Pair { low: RecordId, high: RecordId }
 
@@ -23,14 +31,20 @@ pub fn Pair.new(a: RecordId, b: RecordId) -> Pair { Pair { low: min(a, b), high:
 pub type Refusal =
   // Another answer that stands has this id.
   | id_in_use(AnswerId)
-  // The answers that stand settle the opposite.
-  | contradiction
+  // The answers that stand settle the opposite, by this chain from its first record to its second.
+  // The chain is empty if the answer says that a record differs from itself.
+  | contradiction(List<Link>)
 
 Refusal is Shown {
   fn text(self) -> Text {
     match self {
       :id_in_use(id) => "there's already an answer {id}"
-      :contradiction => "that contradicts earlier answers"
+      :contradiction([]) => "a record can't differ from itself"
+      :contradiction([link]) => "that contradicts answer {link.answer}"
+      :contradiction(chain) => {
+        ids = chain.map(link => "{link.answer}").join(", ")
+        "that contradicts answers {ids}"
+      }
     }
   }
 }

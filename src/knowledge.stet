@@ -1,7 +1,8 @@
 // Keeps the answers together with what follows from them.
 
-import ./answers { Answer, AnswerId, Pair, RecordId, Refusal, Relation, Reply }
+import ./answers { Answer, AnswerId, Link, Pair, RecordId, Refusal, Relation, Reply }
 import ./book { Book }
+import ./chains
 import ./groups { Groups }
 import ./index { Index }
 
@@ -21,6 +22,12 @@ pub fn Knowledge.new() -> Knowledge {
 pub fn Knowledge.relation(self, a: RecordId, b: RecordId) -> Relation {
   if @groups.are_together(a, b) { return :same }
   if @differences.count(@groups.leaders_of(a, b)) > 0 { :different } else { :unknown }
+}
+
+// Returns the chain of answers that settles two records, if there is one.
+pub fn Knowledge.explain(self, from: RecordId, to: RecordId) -> List<Link>? {
+  if @relation(from, to) is :unknown { return none }
+  chains.shortest(@book, @groups, from, to)
 }
 
 // Returns the groups that are known to differ from a record's, in order of their lowest ids.
@@ -44,7 +51,9 @@ table contradicts(reply: Reply, known: Relation) -> Bool {
 pub fn Knowledge.add(edit self, answer: Answer) {
   known = @relation(answer.first, answer.second)
   if @book.answers.has(answer.id) { fail Refusal.id_in_use(answer.id) }
-  if contradicts(answer.reply, known) { fail Refusal.contradiction }
+  if contradicts(answer.reply, known) {
+    fail Refusal.contradiction(chains.shortest(@book, @groups, answer.first, answer.second))
+  }
 
   @book.add(answer)
   match answer.reply {

@@ -28,7 +28,7 @@ test "a contradiction is refused, and changes nothing" {
   earlier = [said(1, 1, :same, 2), said(2, 2, :same, 3), said(3, 3, :different, 4)]
   var survey = survey_of(earlier)
   answer = each(said(4, 1, :different, 3), said(4, 4, :same, 1), said(4, 5, :different, 5))
-  expect survey.answer(answer) fails :contradiction
+  expect survey.answer(answer) fails :contradiction(_)
   expect survey.answers() == earlier
   expect survey.groups() == [records([1, 2, 3])]
 }

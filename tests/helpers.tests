@@ -1,7 +1,7 @@
 // Short ways to write a test's records and answers.
 
 import ../sameplace { Survey }
-import ../src/answers { Answer, AnswerId, RecordId, Reply }
+import ../src/answers { Answer, AnswerId, Link, RecordId, Reply }
 
 pub fn record(number: Int) -> RecordId { RecordId(u64(number)) }
 
@@ -9,6 +9,10 @@ pub fn records(numbers: [Int]) -> List<RecordId> { numbers.map(record) }
 
 pub fn said(id: Int, first: Int, reply: Reply, second: Int) -> Answer {
   Answer { id: AnswerId(u64(id)), first: record(first), second: record(second), reply }
+}
+
+pub fn link(id: Int, from: Int, reply: Reply, to: Int) -> Link {
+  Link { answer: AnswerId(u64(id)), from: record(from), to: record(to), reply }
 }
 
 pub fn survey_of(answers: [Answer]) -> Survey {

@@ -2,7 +2,7 @@
 // places, keeps those that the answers allow, and calls a pair settled if they all agree on it.
 
 import ../sameplace { Survey }
-import ../src/answers { Answer, RecordId, Relation, Reply }
+import ../src/answers { Answer, Link, RecordId, Relation, Reply }
 import ./helpers { record, records, said }
 
 const record_count = 6
@@ -59,11 +59,54 @@ fn take_step(edit survey: Survey, edit model: Model, step: Step, id: Int) {
     :answer(a, reply, b) => {
       answer = said(id, a, reply, b)
       if worlds_allowed_by(model.answers + [answer]).is_empty() {
-        expect survey.answer(answer) fails :contradiction
+        chain = survey.explain(record(a), record(b)) else panic("a contradiction has no chain")
+        expect survey.answer(answer) fails :contradiction(found) and found == chain
       } else {
         survey.answer(answer)
         model.answers.push(answer)
       }
+    }
+  }
+}
+
+// Says whether some `count` of the answers rule out enough of the worlds to settle two records.
+fn can_settle(worlds: [World], answers: [Answer], count: Int, a: RecordId, b: RecordId) -> Bool {
+  if count == 0 { return relation_in(worlds, a, b) is not :unknown }
+  for at, answer in answers {
+    left = worlds.filter(world => allows(answer, world))
+    if left.size < worlds.size and can_settle(left, answers[at + 1..], count - 1, a, b) {
+      return true
+    }
+  }
+
+  false
+}
+
+// A chain's own answers have to settle the pair, and no fewer may be enough.
+fn expect_good_chain(chain: [Link], model: Model, a: RecordId, b: RecordId, relation: Relation) {
+  var at = a, used = List<Answer>()
+  for link in chain {
+    answer = model.answers.first_where(each => each.id == link.answer) else panic("no such answer")
+    expect link.from == at and link.reply == answer.reply
+    expect [link.from, link.to].sorted() == [answer.first, answer.second].sorted()
+    used.push(answer)
+    at = link.to
+  }
+
+  expect at == b
+  expect relation_in(worlds_allowed_by(used), a, b) == relation
+  expect chain.is_empty() or not can_settle(all_worlds, model.answers, chain.size - 1, a, b)
+}
+
+fn expect_good_chains(survey: Survey, model: Model) {
+  worlds = worlds_allowed_by(model.answers)
+  everyone = List.filled_by(record_count, record)
+  for a in everyone {
+    for b in everyone {
+      relation = relation_in(worlds, a, b)
+      explanation = survey.explain(a, b)
+      expect (explanation is none) == (relation is :unknown)
+      if explanation is some(chain) { expect_good_chain(chain, model, a, b, relation) }
     }
   }
 }
@@ -92,4 +135,6 @@ test "a survey agrees with the model after every step" (steps: List<Step>) {
     take_step(edit survey, edit model, step, id)
     expect_agreement(survey, model)
   }
+
+  expect_good_chains(survey, model)
 }
