@@ -1,6 +1,6 @@
 // Works out which name records mean one place, from a researcher's answers.
 
-import ./src/answers { Answer, Link, RecordId, Refusal, Relation }
+import ./src/answers { Answer, AnswerId, Link, NoSuchAnswer, RecordId, Refusal, Relation }
 import ./src/knowledge { Knowledge }
 
 // What's known about a survey's records.
@@ -11,6 +11,11 @@ export fn Survey.new() -> Survey { Survey { knowledge: Knowledge.new() } }
 
 // Takes in an answer. It may be about any two records, whether or not they were asked about.
 export fn Survey.answer(edit self, answer: Answer) fails Refusal { @knowledge.add(answer) }
+
+// Takes back an answer, and returns it. The survey is then as if that answer had never been given.
+export fn Survey.withdraw(edit self, id: AnswerId) -> Answer fails NoSuchAnswer {
+  @knowledge.withdraw(id)
+}
 
 // Returns the answers that stand, in order of id.
 export fn Survey.answers(self) -> List<Answer> { @knowledge.book.all() }

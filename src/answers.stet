@@ -48,3 +48,10 @@ Refusal is Shown {
     }
   }
 }
+
+// No answer that stands has this id. It was never given, or it has already been withdrawn.
+pub data NoSuchAnswer { id: AnswerId }
+
+NoSuchAnswer is Shown {
+  fn text(self) -> Text { "there's no answer {@id} to withdraw" }
+}

@@ -27,3 +27,11 @@ pub fn Book.add(edit self, answer: Answer) {
   @mentions.add(answer.first, answer.id)
   @mentions.add(answer.second, answer.id)
 }
+
+pub fn Book.remove(edit self, answer: Answer) {
+  require @answers.get(answer.id) == answer
+
+  @answers.swap_remove(answer.id)
+  @mentions.remove(answer.first, answer.id)
+  @mentions.remove(answer.second, answer.id)
+}

@@ -47,3 +47,12 @@ pub fn Groups.merge(edit self, moving: RecordId, staying: RecordId) {
     @leaders[member] = to
   }
 }
+
+// Puts each member of a record's group back in a group of its own.
+pub fn Groups.dissolve(edit self, record: RecordId) {
+  leader = @leader(record)
+  for follower in @followers.values(leader) {
+    @followers.remove(leader, follower)
+    @leaders.swap_remove(follower)
+  }
+}

@@ -1,6 +1,6 @@
 // Keeps the answers together with what follows from them.
 
-import ./answers { Answer, AnswerId, Link, Pair, RecordId, Refusal, Relation, Reply }
+import ./answers { Answer, AnswerId, Link, NoSuchAnswer, Pair, RecordId, Refusal, Relation, Reply }
 import ./book { Book }
 import ./chains
 import ./groups { Groups }
@@ -66,6 +66,36 @@ pub fn Knowledge.add(edit self, answer: Answer) {
     }
     :different => file(edit @differences, [answer], @groups)
     :same | :unsure => {}
+  }
+}
+
+pub fn Knowledge.withdraw(edit self, id: AnswerId) -> Answer {
+  answer = @book.answers.get(id) else fail NoSuchAnswer { id }
+
+  @book.remove(answer)
+  match answer.reply {
+    :same => {
+      affected = @book.about(@groups.members(answer.first))
+      unfile(edit @differences, affected, @groups)
+      regroup(edit @groups, answer.first, affected)
+      file(edit @differences, affected, @groups)
+    }
+    :different => unfile(edit @differences, [answer], @groups)
+    :unsure => {}
+  }
+
+  answer
+}
+
+// Builds a record's group again, from the answers that remain about its members. It may come back
+// whole, or in two parts.
+fn regroup(edit groups: Groups, record: RecordId, remaining: [Answer]) {
+  groups.dissolve(record)
+  for answer in remaining {
+    if answer.reply is :same {
+      (moving, staying) = groups.smaller_first(answer.first, answer.second)
+      groups.merge(moving, staying)
+    }
   }
 }
 

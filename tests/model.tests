@@ -9,7 +9,7 @@ const record_count = 6
 
 // With so few records, generated steps often meet.
 type Number = Int where 0 <= it < record_count
-type Step = answer(Number, Reply, Number)
+type Step = answer(Number, Reply, Number) | withdraw(u8)
 
 // The place of each record.
 type World = List<Int>
@@ -65,6 +65,11 @@ fn take_step(edit survey: Survey, edit model: Model, step: Step, id: Int) {
         survey.answer(answer)
         model.answers.push(answer)
       }
+    }
+    :withdraw(choice) => {
+      if model.answers.is_empty() { return }
+      answer = model.answers.remove(choice % model.answers.size)
+      expect survey.withdraw(answer.id) == answer
     }
   }
 }
