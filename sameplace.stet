@@ -1,20 +1,51 @@
 // Works out which name records mean one place, from a researcher's answers.
 
-import ./src/answers { Answer, AnswerId, Link, NoSuchAnswer, RecordId, Refusal, Relation }
+import ./src/answers { Answer, AnswerId, Link, NoSuchAnswer, Question, RecordId, Refusal, Relation }
 import ./src/knowledge { Knowledge }
+import ./src/questions { Questions }
 
-// What's known about a survey's records.
-pub type Survey { knowledge: Knowledge }
+// What's known about a survey's records, and what's left to ask.
+pub type Survey { knowledge: Knowledge, questions: Questions }
 
 // Starts a survey in which every record is in a group of its own.
-export fn Survey.new() -> Survey { Survey { knowledge: Knowledge.new() } }
+export fn Survey.new() -> Survey {
+  Survey { knowledge: Knowledge.new(), questions: Questions.new() }
+}
+
+// Adds pairs that may be worth asking about. A pair that was suggested before, in either order,
+// takes the new score. Scores only decide the order of the questions.
+export fn Survey.suggest(edit self, questions: [Question]) {
+  for question in questions { @questions.add(question) }
+  @questions.skip_closed(@knowledge)
+}
+
+// Returns the open question that has the highest score, or none if there's nothing left to ask. It
+// stays the next question until the survey changes. Its first record has the lower id.
+export fn Survey.next_question(self) -> Question? { @questions.first() }
+
+// Returns the suggested pairs that the answers don't settle and that nobody was unsure of, best
+// first. An answer to one may settle others, so take each one to ask from `next_question`.
+export fn Survey.open_questions(self) -> List<Question> { @questions.open(@knowledge) }
+
+// Returns the "unsure" answers whose records are still not settled, in order of id. To have such a
+// pair asked again, withdraw its answer.
+export fn Survey.doubts(self) -> List<Answer> { @knowledge.doubts() }
 
 // Takes in an answer. It may be about any two records, whether or not they were asked about.
-export fn Survey.answer(edit self, answer: Answer) fails Refusal { @knowledge.add(answer) }
+export fn Survey.answer(edit self, answer: Answer) fails Refusal {
+  @knowledge.add(answer)
+  @questions.skip_closed(@knowledge)
+}
 
 // Takes back an answer, and returns it. The survey is then as if that answer had never been given.
 export fn Survey.withdraw(edit self, id: AnswerId) -> Answer fails NoSuchAnswer {
-  @knowledge.withdraw(id)
+  answer = @knowledge.book.answers.get(id) else fail NoSuchAnswer { id }
+
+  // Whatever this answer helped to settle has a record in this group.
+  affected = @knowledge.groups.members(answer.first)
+  @knowledge.remove(answer)
+  @questions.reopen(affected, @knowledge)
+  answer
 }
 
 // Returns the answers that stand, in order of id.

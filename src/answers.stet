@@ -6,6 +6,10 @@ pub type RecordId = distinct u64
 // The caller's own key for an answer, by which it can find who gave it, and on what evidence.
 pub type AnswerId = distinct u64
 
+// Two records that may mean one place. A higher score says that they more likely do. Only the order
+// of the scores matters, so any scale will do.
+pub data Question { first: RecordId, second: RecordId, score: Int }
+
 pub type Reply = same | different | unsure
 
 // What the researcher said about two records. Their order doesn't matter.
@@ -24,6 +28,8 @@ pub fn Answer.link_to(self, to: RecordId) -> Link {
 
 // Two records, in no order.
 pub data Pair { low: RecordId, high: RecordId }
+
+pub Pair is Ordered
 
 pub fn Pair.new(a: RecordId, b: RecordId) -> Pair { Pair { low: min(a, b), high: max(a, b) } }
 

@@ -1,6 +1,6 @@
 // Keeps the answers together with what follows from them.
 
-import ./answers { Answer, AnswerId, Link, NoSuchAnswer, Pair, RecordId, Refusal, Relation, Reply }
+import ./answers { Answer, AnswerId, Link, Pair, RecordId, Refusal, Relation, Reply }
 import ./book { Book }
 import ./chains
 import ./groups { Groups }
@@ -22,6 +22,18 @@ pub fn Knowledge.new() -> Knowledge {
 pub fn Knowledge.relation(self, a: RecordId, b: RecordId) -> Relation {
   if @groups.are_together(a, b) { return :same }
   if @differences.count(@groups.leaders_of(a, b)) > 0 { :different } else { :unknown }
+}
+
+// Says whether two records are still worth asking about.
+pub fn Knowledge.is_open(self, pair: Pair) -> Bool {
+  @relation(pair.low, pair.high) is :unknown and not @book.has_doubt(pair)
+}
+
+// Returns the "unsure" answers whose records nothing else has settled, in order of id.
+pub fn Knowledge.doubts(self) -> List<Answer> {
+  @book.all().filter(
+    answer => answer.reply is :unsure and @relation(answer.first, answer.second) is :unknown
+  )
 }
 
 // Returns the chain of answers that settles two records, if there is one.
@@ -69,8 +81,8 @@ pub fn Knowledge.add(edit self, answer: Answer) {
   }
 }
 
-pub fn Knowledge.withdraw(edit self, id: AnswerId) -> Answer {
-  answer = @book.answers.get(id) else fail NoSuchAnswer { id }
+pub fn Knowledge.remove(edit self, answer: Answer) {
+  require @book.answers.get(answer.id) == answer
 
   @book.remove(answer)
   match answer.reply {
@@ -83,8 +95,6 @@ pub fn Knowledge.withdraw(edit self, id: AnswerId) -> Answer {
     :different => unfile(edit @differences, [answer], @groups)
     :unsure => {}
   }
-
-  answer
 }
 
 // Builds a record's group again, from the answers that remain about its members. It may come back

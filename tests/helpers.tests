@@ -1,11 +1,15 @@
 // Short ways to write a test's records and answers.
 
 import ../sameplace { Survey }
-import ../src/answers { Answer, AnswerId, Link, RecordId, Reply }
+import ../src/answers { Answer, AnswerId, Link, Question, RecordId, Reply }
 
 pub fn record(number: Int) -> RecordId { RecordId(u64(number)) }
 
 pub fn records(numbers: [Int]) -> List<RecordId> { numbers.map(record) }
+
+pub fn question(first: Int, second: Int, score: Int) -> Question {
+  Question { first: record(first), second: record(second), score }
+}
 
 pub fn said(id: Int, first: Int, reply: Reply, second: Int) -> Answer {
   Answer { id: AnswerId(u64(id)), first: record(first), second: record(second), reply }

@@ -2,14 +2,19 @@
 // places, keeps those that the answers allow, and calls a pair settled if they all agree on it.
 
 import ../sameplace { Survey }
-import ../src/answers { Answer, Link, RecordId, Relation, Reply }
-import ./helpers { record, records, said }
+import ../src/answers { Answer, Link, Question, RecordId, Relation, Reply }
+import ./helpers { question, record, records, said }
 
 const record_count = 6
 
 // With so few records, generated steps often meet.
 type Number = Int where 0 <= it < record_count
-type Step = answer(Number, Reply, Number) | withdraw(u8)
+
+type Step =
+  | answer(Number, Reply, Number)
+  | answer_next_question(Reply)
+  | withdraw(u8)
+  | suggest(Number, Number, Int)
 
 // The place of each record.
 type World = List<Int>
@@ -52,7 +57,19 @@ fn relation_in(worlds: [World], a: RecordId, b: RecordId) -> Relation {
   if worlds.any(world => is_one_place(world, a, b)) { :unknown } else { :different }
 }
 
-type Model { answers: List<Answer> = [] }
+type Model { answers: List<Answer> = [], suggested: List<Question> = [] }
+
+fn is_about(answer: Answer, a: RecordId, b: RecordId) -> Bool {
+  [answer.first, answer.second].sorted() == [a, b].sorted()
+}
+
+fn Model.open_questions(self) -> List<Question> {
+  worlds = worlds_allowed_by(@answers)
+  @suggested
+    .filter(pair => relation_in(worlds, pair.first, pair.second) is :unknown)
+    .filter(pair => not @answers.any(answer => is_about(answer, pair.first, pair.second)))
+    .sorted_by(pair => (-i128(pair.score), pair.first, pair.second))
+}
 
 fn take_step(edit survey: Survey, edit model: Model, step: Step, id: Int) {
   match step {
@@ -65,6 +82,20 @@ fn take_step(edit survey: Survey, edit model: Model, step: Step, id: Int) {
         survey.answer(answer)
         model.answers.push(answer)
       }
+    }
+    :answer_next_question(reply) => {
+      next = survey.next_question() else return
+
+      // Whatever the reply, it can't be refused.
+      answer = said(id, Int(next.first), reply, Int(next.second))
+      survey.answer(answer)
+      model.answers.push(answer)
+    }
+    :suggest(a, b, score) => {
+      survey.suggest([question(a, b, score)])
+      latest = question(min(a, b), max(a, b), score)
+      model.suggested.retain(pair => (pair.first, pair.second) != (latest.first, latest.second))
+      model.suggested.push(latest)
     }
     :withdraw(choice) => {
       if model.answers.is_empty() { return }
@@ -93,7 +124,7 @@ fn expect_good_chain(chain: [Link], model: Model, a: RecordId, b: RecordId, rela
   for link in chain {
     answer = model.answers.first_where(each => each.id == link.answer) else panic("no such answer")
     expect link.from == at and link.reply == answer.reply
-    expect [link.from, link.to].sorted() == [answer.first, answer.second].sorted()
+    expect is_about(answer, link.from, link.to)
     used.push(answer)
     at = link.to
   }
@@ -118,8 +149,13 @@ fn expect_good_chains(survey: Survey, model: Model) {
 
 fn expect_agreement(survey: Survey, model: Model) {
   expect survey.answers() == model.answers
+  expect survey.open_questions() == model.open_questions()
+  expect survey.next_question() == model.open_questions().first()
 
   worlds = worlds_allowed_by(model.answers)
+  expect survey.doubts()
+    == model.answers.filter(answer => relation_in(worlds, answer.first, answer.second) is :unknown)
+
   everyone = List.filled_by(record_count, record)
   group_of_each = everyone.map(a => everyone.filter(b => relation_in(worlds, a, b) is :same))
   var groups = group_of_each.sorted()
@@ -134,8 +170,18 @@ fn expect_agreement(survey: Survey, model: Model) {
   }
 }
 
-test "a survey agrees with the model after every step" (steps: List<Step>) {
+test "a survey agrees with the model after every step" (steps: List<Step>, starts_full: Bool) {
   var survey = Survey.new(), model = Model {}
+
+  // Generated steps seldom suggest most of the pairs.
+  if starts_full {
+    for b in 0..record_count {
+      for a in 0..b {
+        take_step(edit survey, edit model, :suggest(a, b, a * b % 4), 0)
+      }
+    }
+  }
+
   for id, step in steps {
     take_step(edit survey, edit model, step, id)
     expect_agreement(survey, model)
