@@ -1,0 +1,138 @@
+//! Asks a researcher at the terminal which of a few name records mean one place. It saves nothing.
+
+mod records;
+
+use records::describe;
+use std::{error::Error, io};
+use stet_sameplace::{stet, Answer, AnswerId, Link, RecordId, Refusal, Relation, Reply, Survey};
+
+type Result<T> = std::result::Result<T, Box<dyn Error>>;
+
+const HELP: &str = "\
+Answer with same, different or unsure (s, d or u). Add two record numbers to answer about any pair.
+You can also type: why A B, withdraw N, groups, quit.";
+
+fn main() -> Result<()> {
+    let mut session = Session { survey: Survey::new()?, answers_given: 0 };
+    let pairs = records::likely_pairs();
+    session.survey.suggest(&pairs)?;
+    println!("{} pairs look alike.\n{HELP}", pairs.len());
+
+    session.ask()?;
+    for line in io::stdin().lines() {
+        let line = line?;
+        let words: Vec<&str> = line.split_whitespace().collect();
+        if words == ["quit"] {
+            break;
+        }
+        if let Err(error) = session.run(&words) {
+            println!("{error}");
+        }
+        session.ask()?;
+    }
+    session.print_groups()
+}
+
+struct Session {
+    survey: Survey,
+    answers_given: u64,
+}
+
+impl Session {
+    fn ask(&self) -> Result<()> {
+        match self.survey.next_question()? {
+            Some(next) => {
+                println!("One place? {} and {}", describe(next.first), describe(next.second))
+            }
+            None => println!("Nothing is left to ask."),
+        }
+        Ok(())
+    }
+
+    fn run(&mut self, words: &[&str]) -> Result<()> {
+        match *words {
+            ["groups"] => self.print_groups(),
+            ["why", a, b] => self.explain(parse_record(a)?, parse_record(b)?),
+            ["withdraw", number] => {
+                let answer = self.survey.withdraw(AnswerId(number.parse()?))?;
+                println!("Withdrew answer {}.", answer.id.0);
+                Ok(())
+            }
+            [word, a, b] => self.answer(parse_record(a)?, parse_reply(word)?, parse_record(b)?),
+            [word] => {
+                let reply = parse_reply(word)?;
+                let question = self.survey.next_question()?.ok_or("There's no question.")?;
+                self.answer(question.first, reply, question.second)
+            }
+            _ => Err(HELP.into()),
+        }
+    }
+
+    fn answer(&mut self, first: RecordId, reply: Reply, second: RecordId) -> Result<()> {
+        let id = AnswerId(self.answers_given + 1);
+        match self.survey.answer(&Answer { id, first, second, reply }) {
+            Ok(()) => {
+                self.answers_given += 1;
+                println!("Noted as answer {}.", id.0);
+            }
+            Err(stet::Error::Failed(Refusal::Contradiction(chain))) if !chain.is_empty() => {
+                println!("That contradicts these. Withdraw the one that's wrong, and try again.");
+                print_chain(&chain);
+            }
+            Err(other) => return Err(other.into()),
+        }
+        Ok(())
+    }
+
+    fn explain(&self, a: RecordId, b: RecordId) -> Result<()> {
+        match self.survey.relation(a, b)? {
+            Relation::Same => println!("They're one place."),
+            Relation::Different => println!("They're different places."),
+            Relation::Unknown => println!("No answers settle that."),
+        }
+        if let Some(chain) = self.survey.explain(a, b)? {
+            print_chain(&chain);
+        }
+        Ok(())
+    }
+
+    fn print_groups(&self) -> Result<()> {
+        println!("Groups:");
+        for record in records::ids() {
+            let group = self.survey.group(record)?;
+            if group[0] == record {
+                println!("  {}", group.into_iter().map(describe).collect::<Vec<_>>().join(", "));
+            }
+        }
+        for doubt in self.survey.doubts()? {
+            let (first, second) = (describe(doubt.first), describe(doubt.second));
+            println!("Still unsure, by answer {}: {first} and {second}", doubt.id.0);
+        }
+        println!("Pairs still open: {}", self.survey.open_questions()?.len());
+        Ok(())
+    }
+}
+
+fn print_chain(chain: &[Link]) {
+    for link in chain {
+        let verb = if link.reply == Reply::Same { "is" } else { "is not" };
+        let (from, to) = (describe(link.from), describe(link.to));
+        println!("  answer {}: {from} {verb} {to}", link.answer.0);
+    }
+}
+
+fn parse_reply(word: &str) -> Result<Reply> {
+    match word {
+        "s" | "same" => Ok(Reply::Same),
+        "d" | "different" => Ok(Reply::Different),
+        "u" | "unsure" => Ok(Reply::Unsure),
+        _ => Err(HELP.into()),
+    }
+}
+
+/// The library takes any id, so it's up to its caller to know which records exist.
+fn parse_record(word: &str) -> Result<RecordId> {
+    let number = word.trim_start_matches('#').parse().ok();
+    let record = records::ids().find(|id| Some(id.0) == number);
+    Ok(record.ok_or(format!("There's no record {word}."))?)
+}

@@ -1,0 +1,40 @@
+//! Runs the caller as a researcher would.
+
+use std::io::Write;
+use std::process::{Command, Stdio};
+
+fn run(typed: &str) -> String {
+    let mut child = Command::new(env!("CARGO_BIN_EXE_placenames"))
+        .stdin(Stdio::piped())
+        .stdout(Stdio::piped())
+        .spawn()
+        .unwrap();
+    child.stdin.take().unwrap().write_all(typed.as_bytes()).unwrap();
+    let output = child.wait_with_output().unwrap();
+    assert!(output.status.success());
+    String::from_utf8(output.stdout).unwrap()
+}
+
+#[test]
+fn a_mistake_is_traced_and_withdrawn() {
+    let typed = "s\ns\ns\ns\ns\ns\nd\ndifferent 3 4\nwithdraw 4\ndifferent 3 4\nwhy 5 8\n";
+    assert_eq!(run(typed), include_str!("session.txt"));
+}
+
+#[test]
+fn an_unsure_pair_is_reported_at_the_end() {
+    let printed = run("u\nquit\ns\n");
+    assert!(printed.ends_with(
+        "Still unsure, by answer 1: #2 Ballybeg (1838 map) and #3 Ballibegg (1659 census)\n\
+         Pairs still open: 15\n"
+    ));
+}
+
+#[test]
+fn bad_input_changes_nothing() {
+    let printed = run("\nyes\nsame 1 10\nwhy x 1\nwithdraw 1\nwithdraw x\ndifferent 1 1\n");
+    for message in ["no record 10.", "no record x.", "no answer 1 to", "differ from itself"] {
+        assert!(printed.contains(message), "{message}");
+    }
+    assert!(!printed.contains("Noted") && printed.ends_with("Pairs still open: 16\n"));
+}
