@@ -3,4 +3,4 @@
 set -e
 
 stet build --lib rust sameplace.stet -o dist/rust
-cargo test --offline --quiet --manifest-path hosts/rust/Cargo.toml
+cargo test --release --offline --quiet --manifest-path hosts/rust/Cargo.toml

@@ -1,0 +1,105 @@
+//! Runs surveys of a national size, and of awkward shapes. Use --nocapture to see the times.
+
+use std::time::Instant;
+use stet_sameplace::{Answer, AnswerId, Question, RecordId, Relation, Reply, Survey};
+
+fn timed<T>(what: &str, work: impl FnOnce() -> T) -> T {
+    let start = Instant::now();
+    let result = work();
+    println!("{what}: {:.1?}", start.elapsed());
+    result
+}
+
+fn say(survey: &mut Survey, id: u64, first: u64, reply: Reply, second: u64) {
+    let (first, second) = (RecordId(first), RecordId(second));
+    survey.answer(&Answer { id: AnswerId(id), first, second, reply }).unwrap();
+}
+
+const RECORDS_PER_PLACE: u64 = 5;
+const RECORDS_PER_DISTRICT: u64 = 10;
+
+fn is_one_place(a: u64, b: u64) -> bool {
+    a / RECORDS_PER_PLACE == b / RECORDS_PER_PLACE
+}
+
+/// Suggests every pair in each district. The scores of true and false pairs overlap by half.
+fn noisy_pairs(records: u64) -> Vec<Question> {
+    let mut state = 1u64;
+    let mut pairs = Vec::new();
+    for b in 0..records {
+        for a in b - b % RECORDS_PER_DISTRICT..b {
+            state = state.wrapping_mul(6364136223846793005).wrapping_add(1442695040888963407);
+            let score = (state >> 33) as i64 % 600 + if is_one_place(a, b) { 300 } else { 0 };
+            pairs.push(Question { first: RecordId(a), second: RecordId(b), score });
+        }
+    }
+    pairs
+}
+
+#[test]
+fn a_national_survey_is_grouped_with_few_questions() {
+    let records = 300_000;
+    let pairs = noisy_pairs(records);
+    let mut survey = Survey::new().unwrap();
+    timed("suggest", || survey.suggest(&pairs).unwrap());
+    assert_eq!(timed("list open questions", || survey.open_questions().unwrap()).len(), 1_350_000);
+
+    let mut asked = 0;
+    timed("ask and answer", || {
+        while let Some(Question { first, second, .. }) = survey.next_question().unwrap() {
+            assert_eq!(survey.relation(first, second).unwrap(), Relation::Unknown);
+            let same = is_one_place(first.0, second.0);
+            let reply = if same { Reply::Same } else { Reply::Different };
+            say(&mut survey, asked, first.0, reply, second.0);
+            asked += 1;
+        }
+    });
+
+    let places = records / RECORDS_PER_PLACE;
+    let fewest_possible = records - places + records / RECORDS_PER_DISTRICT;
+    println!("{asked} questions, where the fewest possible is {fewest_possible}");
+    assert!(asked <= fewest_possible * 105 / 100);
+
+    let ids: Vec<RecordId> = (0..records).map(RecordId).collect();
+    let truth: Vec<&[RecordId]> = ids.chunks(RECORDS_PER_PLACE as usize).collect();
+    assert!(timed("list groups", || survey.groups().unwrap()) == truth);
+
+    timed("withdraw every answer", || {
+        for id in 0..asked {
+            survey.withdraw(AnswerId(id)).unwrap();
+        }
+    });
+    assert!(survey.groups().unwrap().is_empty());
+    assert_eq!(survey.open_questions().unwrap().len(), pairs.len());
+}
+
+#[test]
+fn one_long_chain_is_explained_and_split() {
+    let last = 100_000;
+    let mut survey = Survey::new().unwrap();
+    timed("join a long chain", || {
+        (0..last).for_each(|n| say(&mut survey, n, n, Reply::Same, n + 1))
+    });
+
+    let chain = timed("explain it", || survey.explain(RecordId(0), RecordId(last)).unwrap());
+    assert!(chain.unwrap().iter().map(|link| link.answer.0).eq(0..last));
+
+    timed("split it", || survey.withdraw(AnswerId(49_999)).unwrap());
+    let sizes: Vec<usize> = survey.groups().unwrap().iter().map(Vec::len).collect();
+    assert_eq!(sizes, [50_000, 50_001]);
+}
+
+#[test]
+fn a_record_with_many_differences_is_merged_often() {
+    let count = 100_000;
+    let mut survey = Survey::new().unwrap();
+    timed("a hub", || {
+        for n in 1..=count {
+            say(&mut survey, n, 0, Reply::Different, n);
+        }
+        for n in count + 1..=2 * count {
+            say(&mut survey, n, 0, Reply::Same, n);
+        }
+    });
+    assert_eq!(survey.different_from(RecordId(2 * count)).unwrap().len() as u64, count);
+}
