@@ -10,29 +10,77 @@ pub type Book {
   // Each "unsure" answer, under its pair.
   doubts: Index<Pair, AnswerId>,
 }
+  claim every id, answer in @answers { answer.id == id }
+  claim every record: RecordId, id: AnswerId {
+    @mentions.has(record, id)
+      == (@answers.get(id) is some(answer) and (answer.first == record or answer.second == record))
+  }
+  claim every pair: Pair, id: AnswerId {
+    @doubts.has(pair, id)
+      == (@answers.get(id) is some(answer)
+        and answer.reply is :unsure
+        and Pair(answer.first, answer.second) == pair)
+  }
+
+pub spec fn Book.has(self, answer: Answer) -> Bool { @answers.get(answer.id) == answer }
 
 pub fn Book.new() -> Book {
+  claim result.answers.is_empty()
+
   Book { answers: Map(), mentions: Index.new(), doubts: Index.new() }
 }
 
 // Returns every answer, in order of id.
-pub fn Book.all(self) -> List<Answer> { @answers.values().sorted_by(answer => answer.id) }
+pub fn Book.all(self) -> List<Answer> {
+  claim every answer: Answer { result.has(answer) == @has(answer) }
+
+  @answers.values().sorted_by(answer => answer.id)
+}
+
+// Returns the answers that mention a record.
+pub fn Book.about_one(self, record: RecordId) -> List<Answer> {
+  claim every answer: Answer {
+    result.has(answer) == (@has(answer) and (answer.first == record or answer.second == record))
+  }
+
+  @mentions.values(record).map(id => @answers[id])
+}
 
 // Returns the answers that mention any of the records. One that mentions two of them comes twice.
 pub fn Book.about(self, records: [RecordId]) -> List<Answer> {
+  claim every answer: Answer {
+    result.has(answer)
+      == (@has(answer) and (records.has(answer.first) or records.has(answer.second)))
+  }
+
   var found = List<Answer>()
-  for record in records {
-    for id in @mentions.values(record) { found.push(@answers[id]) }
+  for at, record in records {
+    invariant every answer: Answer {
+      found.has(answer)
+        == (@has(answer) and (records[..at].has(answer.first) or records[..at].has(answer.second)))
+    }
+
+    found += @about_one(record)
   }
 
   found
 }
 
 // Says whether the researcher was unsure of these very records.
-pub fn Book.has_doubt(self, pair: Pair) -> Bool { @doubts.count(pair) > 0 }
+pub fn Book.has_doubt(self, pair: Pair) -> Bool {
+  claim result == any _, answer in @answers {
+    answer.reply is :unsure and Pair(answer.first, answer.second) == pair
+  }
+
+  @doubts.count(pair) > 0
+}
 
 pub fn Book.add(edit self, answer: Answer) {
   require not @answers.has(answer.id)
+
+  claim every id: AnswerId {
+    @answers.get(id) == if id == answer.id { some(answer) } else { (old @answers).get(id) }
+  }
 
   @answers[answer.id] = answer
   @mentions.add(answer.first, answer.id)
@@ -42,6 +90,10 @@ pub fn Book.add(edit self, answer: Answer) {
 
 pub fn Book.remove(edit self, answer: Answer) {
   require @answers.get(answer.id) == answer
+
+  claim every id: AnswerId {
+    @answers.get(id) == if id == answer.id { none } else { (old @answers).get(id) }
+  }
 
   @answers.swap_remove(answer.id)
   @mentions.remove(answer.first, answer.id)

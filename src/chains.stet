@@ -29,7 +29,7 @@ fn ways_to_goal(
   var ways = Map<RecordId, Link>(), frontier = Deque<RecordId>()
   frontier.push_back(goal)
   while frontier.pop_front() is some(at) and at != start {
-    for answer in book.about([at]).sorted_by(answer => answer.id) {
+    for answer in book.about_one(at).sorted_by(answer => answer.id) {
       link = answer.link_to(at)
       if link.from != goal and not ways.has(link.from) and can_follow(link, groups, start, goal) {
         ways[link.from] = link

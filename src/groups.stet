@@ -6,8 +6,23 @@ import ./index { Index }
 
 // Each follower points straight to its leader, unlike in union-find, so a lookup edits nothing.
 pub type Groups { leaders: Map<RecordId, RecordId>, followers: Index<RecordId, RecordId> }
+  claim every _, leader in @leaders { not @leaders.has(leader) }
+  claim are_mirrored(@leaders, @followers)
 
-pub fn Groups.new() -> Groups { Groups { leaders: Map(), followers: Index.new() } }
+spec fn are_mirrored(
+  leaders: Map<RecordId, RecordId>,
+  followers: Index<RecordId, RecordId>,
+) -> Bool {
+  every leader: RecordId, record: RecordId {
+    followers.has(leader, record) == (leaders.get(record) == leader)
+  }
+}
+
+pub fn Groups.new() -> Groups {
+  claim every record: RecordId { result.leader(record) == record }
+
+  Groups { leaders: Map(), followers: Index.new() }
+}
 
 pub fn Groups.leader(self, record: RecordId) -> RecordId { @leaders.get(record) else record }
 
@@ -18,6 +33,8 @@ pub fn Groups.leaders_of(self, a: RecordId, b: RecordId) -> Pair { Pair(@leader(
 
 // Returns the whole of a record's group, in order of id.
 pub fn Groups.members(self, record: RecordId) -> List<RecordId> {
+  claim every other: RecordId { result.has(other) == @are_together(record, other) }
+
   leader = @leader(record)
   var members = @followers.values(leader)
   members.push(leader)
@@ -27,21 +44,59 @@ pub fn Groups.members(self, record: RecordId) -> List<RecordId> {
 
 // Returns the groups that have two or more members, in order of their lowest ids.
 pub fn Groups.merged(self) -> List<List<RecordId>> {
-  @followers.keys().map(leader => @members(leader)).sorted()
+  claim every group in result {
+    every a in group {
+      every b: RecordId { group.has(b) == @are_together(a, b) }
+    }
+  }
+
+  claim every a: RecordId, b: RecordId {
+    if a != b and @are_together(a, b) {
+      any group in result { group.has(a) }
+    }
+  }
+
+  leaders = @followers.keys()
+  groups = leaders.map(leader => @members(leader))
+  prove every a: RecordId, b: RecordId {
+    if a != b and @are_together(a, b) {
+      any group in groups { group.has(a) }
+    }
+  } by {
+    prove @followers.has(@leader(a), a) or @followers.has(@leader(a), b)
+    prove @followers.count(@leader(a)) > 0
+    prove leaders.find(@leader(a)) is some(at) and groups[at].has(a)
+  }
+
+  groups.sorted()
 }
 
 // Returns a and b, starting with the one whose group is smaller. If that's always the group that
 // moves, no record moves more than log n times.
 pub fn Groups.smaller_first(self, a: RecordId, b: RecordId) -> (RecordId, RecordId) {
+  claim result == (a, b) or result == (b, a)
+
   if @followers.count(@leader(a)) <= @followers.count(@leader(b)) { (a, b) } else { (b, a) }
 }
 
 // Moves the whole of one record's group into the other's.
 pub fn Groups.merge(edit self, moving: RecordId, staying: RecordId) {
+  claim every record: RecordId {
+    @leader(record)
+      == (old self).leader(if (old self).are_together(record, moving) { staying } else { record })
+  }
+
   (from, to) = (@leader(moving), @leader(staying))
   if from == to { return }
 
-  for member in @members(from) {
+  members = @members(from)
+  for at, member in members {
+    invariant are_mirrored(@leaders, @followers)
+    invariant every record: RecordId {
+      @leaders.get(record)
+        == if members[..at].has(record) { some(to) } else { (old @leaders).get(record) }
+    }
+
     @followers.remove(from, member)
     @followers.add(to, member)
     @leaders[member] = to
@@ -50,8 +105,20 @@ pub fn Groups.merge(edit self, moving: RecordId, staying: RecordId) {
 
 // Puts each member of a record's group back in a group of its own.
 pub fn Groups.dissolve(edit self, record: RecordId) {
+  claim every other: RecordId {
+    @leader(other)
+      == if (old self).are_together(record, other) { other } else { (old self).leader(other) }
+  }
+
   leader = @leader(record)
-  for follower in @followers.values(leader) {
+  followers = @followers.values(leader)
+  for at, follower in followers {
+    invariant are_mirrored(@leaders, @followers)
+    invariant every other: RecordId {
+      @leaders.get(other)
+        == if followers[..at].has(other) { none } else { (old @leaders).get(other) }
+    }
+
     @followers.remove(leader, follower)
     @leaders.swap_remove(follower)
   }
