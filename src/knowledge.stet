@@ -1,25 +1,45 @@
 // Keeps the answers together with what follows from them.
 
-import ./answers { Answer, AnswerId, Link, Pair, RecordId, Refusal, Relation, Reply }
+import ./answers { Answer, Link, Pair, RecordId, Refusal, Relation, Reply }
 import ./book { Book }
 import ./chains
+import ./differences { Differences, are_filed, belongs_under, file, unfile }
 import ./groups { Groups }
 import ./index { Index }
-
-// Each "different" answer, under the leaders of the two groups that it keeps apart.
-type Differences = Index<Pair, AnswerId>
+import ./joining { follows_answers, is_supported, keeps_apart }
+import ./meaning { are_apart, are_joined, is_added, rule_out, was_said }
 
 pub type Knowledge {
   pub readonly book: Book,
   pub readonly groups: Groups,
   differences: Differences,
 }
+  claim follows_answers(@groups, @book.answers)
+  claim is_supported(@groups, @book.answers)
+  claim keeps_apart(@groups, @book.answers)
+  claim are_filed(@differences, @book, @groups)
 
 pub fn Knowledge.new() -> Knowledge {
-  Knowledge { book: Book.new(), groups: Groups.new(), differences: Index.new() }
+  claim result.book.answers.is_empty()
+
+  book = Book.new()
+  prove every record: RecordId { are_joined(book.answers, record, record) } by {
+    joining.joined_to_itself(book.answers, record)
+  }
+
+  Knowledge { book, groups: Groups.new(), differences: Index.new() }
 }
 
 pub fn Knowledge.relation(self, a: RecordId, b: RecordId) -> Relation {
+  claim (result is :same) == are_joined(@book.answers, a, b)
+  claim (result is :different) == are_apart(@book.answers, a, b)
+
+  proof joining.groups_are_exact(@groups, @book.answers)
+  prove every id, answer in @book.answers {
+    @differences.has(@groups.leaders_of(a, b), id)
+      == belongs_under(answer, @groups.leaders_of(a, b), @groups)
+  }
+
   if @groups.are_together(a, b) { return :same }
   if @differences.count(@groups.leaders_of(a, b)) > 0 { :different } else { :unknown }
 }
@@ -61,68 +81,143 @@ table contradicts(reply: Reply, known: Relation) -> Bool {
 }
 
 pub fn Knowledge.add(edit self, answer: Answer) {
+  claim fails == ((old @book.answers).has(answer.id) or rule_out(old @book.answers, answer))
+  claim if fails {
+    identical(self, old self)
+  } else {
+    is_added(old @book.answers, answer, @book.answers)
+  }
+
+  claim if answer.reply is :unsure {
+    identical(@groups, old @groups) and identical(@differences, old @differences)
+  }
+
   known = @relation(answer.first, answer.second)
   if @book.answers.has(answer.id) { fail Refusal.id_in_use(answer.id) }
   if contradicts(answer.reply, known) {
     fail Refusal.contradiction(chains.shortest(@book, @groups, answer.first, answer.second))
   }
 
+  if answer.reply is :same and known is :unknown { return @add_and_merge(answer) }
+
   @book.add(answer)
-  match answer.reply {
-    :same if known is :unknown => {
-      (moving, staying) = @groups.smaller_first(answer.first, answer.second)
-      affected = @book.about(@groups.members(moving))
-      unfile(edit @differences, affected, @groups)
-      @groups.merge(moving, staying)
-      file(edit @differences, affected, @groups)
-    }
-    :different => file(edit @differences, [answer], @groups)
-    :same | :unsure => {}
+  proof joining.adding_keeps_support(@groups, old @book.answers, answer, @book.answers)
+  if answer.reply is :different {
+    file(edit @differences, [answer], @groups, proof_only(@book))
   }
+}
+
+fn Knowledge.add_and_merge(edit self, answer: Answer) {
+  proved require answer.reply is :same and not @book.answers.has(answer.id)
+  proved require every _, other in @book.answers {
+    not belongs_under(other, @groups.leaders_of(answer.first, answer.second), @groups)
+  }
+
+  claim is_added(old @book.answers, answer, @book.answers)
+
+  @book.add(answer)
+  proof joining.adding_keeps_support(@groups, old @book.answers, answer, @book.answers)
+  (moving, staying) = @groups.smaller_first(answer.first, answer.second)
+  affected = @book.about(@groups.members(moving))
+  unfile(edit @differences, affected, @groups, proof_only(@book))
+  @groups.merge(moving, staying)
+  prove @book.has(answer)
+  proof joining.merge_is_supported(old @groups, @groups, @book.answers, moving, staying)
+  file(edit @differences, affected, @groups, proof_only(@book))
 }
 
 pub fn Knowledge.remove(edit self, answer: Answer) {
-  require @book.answers.get(answer.id) == answer
+  proved require @book.has(answer)
+
+  claim is_added(@book.answers, answer, old @book.answers)
+
+  if answer.reply is :same { return @remove_and_regroup(answer) }
+
+  unfile(edit @differences, [answer], @groups, proof_only(@book))
+  @book.remove(answer)
+  proof joining.removing_keeps_support(@groups, @groups, old @book.answers, answer, @book.answers)
+}
+
+// Builds the answer's group again from the answers that remain. It may come back whole, or in two
+// parts.
+fn Knowledge.remove_and_regroup(edit self, answer: Answer) {
+  proved require answer.reply is :same and @book.has(answer)
+
+  claim is_added(@book.answers, answer, old @book.answers)
 
   @book.remove(answer)
-  match answer.reply {
-    :same => {
-      affected = @book.about(@groups.members(answer.first))
-      unfile(edit @differences, affected, @groups)
-      regroup(edit @groups, answer.first, affected)
-      file(edit @differences, affected, @groups)
-    }
-    :different => unfile(edit @differences, [answer], @groups)
-    :unsure => {}
+  members = @groups.members(answer.first)
+  affected = @book.about(members)
+  unfile(edit @differences, affected, @groups, proof_only(@book))
+  @groups.dissolve(answer.first)
+  proof joining.removing_keeps_support(
+    old @groups,
+    @groups,
+    old @book.answers,
+    answer,
+    @book.answers,
+  )
+  rejoin(edit @groups, affected, proof_only(@book), proof_only(members))
+  prove every record: RecordId {
+    members.has(record) or @groups.leader(record) == (old @groups).leader(record)
   }
+
+  prove every _, other in @book.answers {
+    if other.reply is :same { @groups.are_together(other.first, other.second) }
+  } by {
+    cases affected.has(other)
+  }
+
+  prove every a: RecordId, b: RecordId {
+    if @groups.are_together(a, b) { (old @groups).are_together(a, b) }
+  }
+
+  file(edit @differences, affected, @groups, proof_only(@book))
 }
 
-// Builds a record's group again, from the answers that remain about its members. It may come back
-// whole, or in two parts.
-fn regroup(edit groups: Groups, record: RecordId, remaining: [Answer]) {
-  groups.dissolve(record)
-  for answer in remaining {
+// Merges groups by the "same" answers among these.
+fn rejoin(
+  edit groups: Groups,
+  answers: [Answer],
+  book: ProofOnly<Book>,
+  members: ProofOnly<List<RecordId>>,
+) {
+  proved require changes_only(members, groups, groups)
+  proved require every answer in answers {
+    if answer.reply is :same { members.has(answer.first) and members.has(answer.second) }
+  }
+
+  proved require is_supported(groups, book.answers), every answer in answers { book.has(answer) }
+
+  claim is_supported(groups, book.answers)
+  claim every answer in answers {
+    if answer.reply is :same { groups.are_together(answer.first, answer.second) }
+  }
+
+  claim changes_only(members, old groups, groups)
+
+  for at, answer in answers {
+    invariant is_supported(groups, book.answers)
+    invariant every done in answers[..at] {
+      if done.reply is :same { groups.are_together(done.first, done.second) }
+    }
+
+    invariant changes_only(members, old groups, groups)
+
     if answer.reply is :same {
+      spec before = groups
       (moving, staying) = groups.smaller_first(answer.first, answer.second)
       groups.merge(moving, staying)
+      prove book.has(answer)
+      proof joining.merge_is_supported(before, groups, book.answers, moving, staying)
     }
   }
 }
 
-// Adds the "different" answers among these.
-fn file(edit differences: Differences, answers: [Answer], groups: Groups) {
-  for answer in answers {
-    if answer.reply is :different {
-      differences.add(groups.leaders_of(answer.first, answer.second), answer.id)
-    }
-  }
-}
-
-// Takes out the "different" answers among these. That has to be done before their leaders change.
-fn unfile(edit differences: Differences, answers: [Answer], groups: Groups) {
-  for answer in answers {
-    if answer.reply is :different {
-      differences.remove(groups.leaders_of(answer.first, answer.second), answer.id)
-    }
+// The members are grouped only with each other, and every other record has the leader that it had.
+spec fn changes_only(members: [RecordId], before: Groups, after: Groups) -> Bool {
+  every record: RecordId {
+    members.has(after.leader(record)) == members.has(record)
+      and (members.has(record) or after.leader(record) == before.leader(record))
   }
 }

@@ -1,0 +1,197 @@
+// Lemmas that tie the groups to the chains of "same" answers. None of this is ever run.
+
+import ./answers { Answer, RecordId }
+import ./groups { Groups }
+import ./meaning { Answers, Path, are_joined, is_added, is_path, was_said }
+
+// Records that were said to be the same are in one group.
+pub spec fn follows_answers(groups: Groups, answers: Answers) -> Bool {
+  every _, answer in answers {
+    if answer.reply is :same { groups.are_together(answer.first, answer.second) }
+  }
+}
+
+// Records that were said to be different aren't.
+pub spec fn keeps_apart(groups: Groups, answers: Answers) -> Bool {
+  every _, answer in answers {
+    if answer.reply is :different { not groups.are_together(answer.first, answer.second) }
+  }
+}
+
+// Records are only in one group if the answers join them.
+pub spec fn is_supported(groups: Groups, answers: Answers) -> Bool {
+  every a: RecordId, b: RecordId {
+    if groups.are_together(a, b) { are_joined(answers, a, b) }
+  }
+}
+
+proof fn path_joins(answers: Answers, path: Path, a: RecordId, b: RecordId) {
+  require is_path(answers, path.records, a, b)
+  claim are_joined(answers, a, b)
+}
+
+pub proof fn joined_to_itself(answers: Answers, a: RecordId) {
+  claim are_joined(answers, a, a)
+
+  path_joins(answers, Path { records: [a] }, a, a)
+}
+
+// A "same" answer about x and y joins whatever is joined to each.
+pub proof fn joined_through(answers: Answers, a: RecordId, x: RecordId, y: RecordId, b: RecordId) {
+  require are_joined(answers, a, x), was_said(answers, x, :same, y), are_joined(answers, y, b)
+  claim are_joined(answers, a, b)
+
+  prove every left: Path, right: Path {
+    if is_path(answers, left.records, a, x) and is_path(answers, right.records, y, b) {
+      are_joined(answers, a, b)
+    }
+  } by {
+    path_joins(answers, Path { records: left.records + right.records }, a, b)
+  }
+}
+
+proof fn path_stays_in_group(
+  groups: Groups,
+  answers: Answers,
+  path: [RecordId],
+  a: RecordId,
+  b: RecordId,
+  at: Int,
+) {
+  require follows_answers(groups, answers), is_path(answers, path, a, b), 0 <= at < path.size
+  claim groups.are_together(a, path[at])
+  decreases at
+
+  if at > 0 {
+    path_stays_in_group(groups, answers, path, a, b, at - 1)
+    prove was_said(answers, path[at - 1], :same, path[at])
+  }
+}
+
+pub proof fn joined_are_together(groups: Groups, answers: Answers, a: RecordId, b: RecordId) {
+  require follows_answers(groups, answers), are_joined(answers, a, b)
+  claim groups.are_together(a, b)
+
+  prove every path: Path {
+    if is_path(answers, path.records, a, b) { groups.are_together(a, b) }
+  } by {
+    path_stays_in_group(groups, answers, path.records, a, b, path.records.size - 1)
+  }
+}
+
+// Two records stay joined if the "same" answers within their group all still stand.
+pub proof fn stay_joined(
+  groups: Groups,
+  before: Answers,
+  after: Answers,
+  a: RecordId,
+  b: RecordId,
+) {
+  require follows_answers(groups, before), are_joined(before, a, b)
+  require every id, answer in before {
+    if answer.reply is :same and groups.are_together(a, answer.first) { after.get(id) == answer }
+  }
+
+  claim are_joined(after, a, b)
+
+  prove every path: Path {
+    if is_path(before, path.records, a, b) { are_joined(after, a, b) }
+  } by {
+    prove every at in 1..path.records.size {
+      was_said(after, path.records[at - 1], :same, path.records[at])
+    } by {
+      path_stays_in_group(groups, before, path.records, a, b, at)
+      prove was_said(before, path.records[at - 1], :same, path.records[at])
+    }
+
+    path_joins(after, path, a, b)
+  }
+}
+
+// Merging two groups keeps them supported, if a "same" answer links them.
+pub proof fn merge_is_supported(
+  before: Groups,
+  after: Groups,
+  answers: Answers,
+  x: RecordId,
+  y: RecordId,
+) {
+  require is_supported(before, answers), was_said(answers, x, :same, y)
+  require every record: RecordId {
+    after.leader(record) == before.leader(if before.are_together(record, x) { y } else { record })
+  }
+
+  claim is_supported(after, answers)
+
+  prove every a: RecordId, b: RecordId {
+    if after.are_together(a, b) { are_joined(answers, a, b) }
+  } by {
+    if not before.are_together(a, b) {
+      if before.are_together(a, x) {
+        joined_through(answers, a, x, y, b)
+      } else {
+        joined_through(answers, a, y, x, b)
+      }
+    }
+  }
+}
+
+// Groups that follow the answers, and are supported by them, are exactly what the answers join.
+pub proof fn groups_are_exact(groups: Groups, answers: Answers) {
+  require follows_answers(groups, answers), is_supported(groups, answers)
+  claim every a: RecordId, b: RecordId { groups.are_together(a, b) == are_joined(answers, a, b) }
+
+  prove every a: RecordId, b: RecordId {
+    if are_joined(answers, a, b) { groups.are_together(a, b) }
+  } by {
+    joined_are_together(groups, answers, a, b)
+  }
+}
+
+pub proof fn adding_keeps_support(groups: Groups, before: Answers, answer: Answer, after: Answers) {
+  require follows_answers(groups, before),
+    is_supported(groups, before),
+    is_added(before, answer, after)
+  claim is_supported(groups, after)
+
+  prove every a: RecordId, b: RecordId {
+    if groups.are_together(a, b) { are_joined(after, a, b) }
+  } by {
+    stay_joined(groups, before, after, a, b)
+  }
+}
+
+// Taking away an answer keeps the groups supported. If it's a "same" answer, its own group has to
+// be dissolved.
+pub proof fn removing_keeps_support(
+  groups: Groups,
+  left: Groups,
+  before: Answers,
+  answer: Answer,
+  after: Answers,
+) {
+  require follows_answers(groups, before),
+    is_supported(groups, before),
+    is_added(after, answer, before)
+  require every record: RecordId {
+    left.leader(record)
+      == if answer.reply is :same and groups.are_together(answer.first, record) {
+        record
+      } else {
+        groups.leader(record)
+      }
+  }
+
+  claim is_supported(left, after)
+
+  prove every a: RecordId, b: RecordId {
+    if left.are_together(a, b) { are_joined(after, a, b) }
+  } by {
+    if a == b {
+      joined_to_itself(after, a)
+    } else {
+      prove groups.are_together(a, b)
+      stay_joined(groups, before, after, a, b)
+    }
+  }
+}

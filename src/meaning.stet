@@ -1,0 +1,56 @@
+// Says what a set of answers means, in the terms that the claims use. None of this is ever run, and
+// it calls none of the code that it judges.
+
+import ./answers { Answer, AnswerId, RecordId, Reply }
+
+pub type Answers = Map<AnswerId, Answer>
+
+pub spec fn is_about(answer: Answer, a: RecordId, b: RecordId) -> Bool {
+  (answer.first == a and answer.second == b) or (answer.first == b and answer.second == a)
+}
+
+// The researcher gave this reply about these very records.
+pub spec fn was_said(answers: Answers, a: RecordId, reply: Reply, b: RecordId) -> Bool {
+  any _, answer in answers { answer.reply == reply and is_about(answer, a, b) }
+}
+
+pub spec data Path { records: List<RecordId> }
+
+// The path goes from a to b, and each record on it was said to be the same as the one before.
+pub spec fn is_path(answers: Answers, path: [RecordId], a: RecordId, b: RecordId) -> Bool {
+  path.size > 0
+    and path[0] == a
+    and path[path.size - 1] == b
+    and every at in 1..path.size { was_said(answers, path[at - 1], :same, path[at]) }
+}
+
+// A chain of "same" answers joins the two records.
+pub spec fn are_joined(answers: Answers, a: RecordId, b: RecordId) -> Bool {
+  opaque
+  any path: Path { is_path(answers, path.records, a, b) }
+}
+
+// A record that's joined to a was said to be different from one that's joined to b.
+pub spec fn are_apart(answers: Answers, a: RecordId, b: RecordId) -> Bool {
+  any _, answer in answers {
+    answer.reply is :different
+      and ((are_joined(answers, a, answer.first) and are_joined(answers, b, answer.second))
+        or (are_joined(answers, a, answer.second) and are_joined(answers, b, answer.first)))
+  }
+}
+
+// The answers rule out this reply about these records.
+pub spec fn rule_out(answers: Answers, answer: Answer) -> Bool {
+  match answer.reply {
+    :same => are_apart(answers, answer.first, answer.second)
+    :different => are_joined(answers, answer.first, answer.second)
+    :unsure => false
+  }
+}
+
+// The later answers are the earlier ones and this one.
+pub spec fn is_added(earlier: Answers, answer: Answer, later: Answers) -> Bool {
+  not earlier.has(answer.id) and every id: AnswerId {
+    later.get(id) == if id == answer.id { some(answer) } else { earlier.get(id) }
+  }
+}
