@@ -7,7 +7,7 @@ import ./differences { Differences, are_filed, belongs_under, file, unfile }
 import ./groups { Groups }
 import ./index { Index }
 import ./joining { follows_answers, is_supported, keeps_apart }
-import ./meaning { are_apart, are_joined, is_added, rule_out, was_said }
+import ./meaning { are_apart, are_joined, explains, is_added, rule_out, was_said }
 
 pub type Knowledge {
   pub readonly book: Book,
@@ -58,6 +58,10 @@ pub fn Knowledge.doubts(self) -> List<Answer> {
 
 // Returns the chain of answers that settles two records, if there is one.
 pub fn Knowledge.explain(self, from: RecordId, to: RecordId) -> List<Link>? {
+  claim (result is not none)
+    == (are_joined(@book.answers, from, to) or are_apart(@book.answers, from, to))
+  claim if result is some(chain) { explains(@book.answers, chain, from, to) }
+
   if @relation(from, to) is :unknown { return none }
   chains.shortest(@book, @groups, from, to)
 }
@@ -86,6 +90,10 @@ pub fn Knowledge.add(edit self, answer: Answer) {
     identical(self, old self)
   } else {
     is_added(old @book.answers, answer, @book.answers)
+  }
+
+  claim if fails Refusal.contradiction(chain) {
+    rule_out(@book.answers, answer) and explains(@book.answers, chain, answer.first, answer.second)
   }
 
   claim if answer.reply is :unsure {

@@ -1,7 +1,7 @@
 // Says what a set of answers means, in the terms that the claims use. None of this is ever run, and
 // it calls none of the code that it judges.
 
-import ./answers { Answer, AnswerId, RecordId, Reply }
+import ./answers { Answer, AnswerId, Link, RecordId, Reply }
 
 pub type Answers = Map<AnswerId, Answer>
 
@@ -53,4 +53,25 @@ pub spec fn is_added(earlier: Answers, answer: Answer, later: Answers) -> Bool {
   not earlier.has(answer.id) and every id: AnswerId {
     later.get(id) == if id == answer.id { some(answer) } else { earlier.get(id) }
   }
+}
+
+// The links lead from a to b, and each is a "same" or "different" answer that stands.
+pub spec fn is_chain(answers: Answers, chain: [Link], a: RecordId, b: RecordId) -> Bool {
+  (if chain.size == 0 { a == b } else { chain[0].from == a and chain[chain.size - 1].to == b })
+    and every at in 1..chain.size { chain[at - 1].to == chain[at].from }
+    and every link in chain { is_evidence(answers, link) }
+}
+
+pub spec fn is_evidence(answers: Answers, link: Link) -> Bool {
+  link.reply is not :unsure
+    and answers.get(link.answer) is some(answer)
+    and answer.reply == link.reply
+    and is_about(answer, link.from, link.to)
+}
+
+// The chain shows how a and b are related. It has one "different" link unless they're joined.
+pub spec fn explains(answers: Answers, chain: [Link], a: RecordId, b: RecordId) -> Bool {
+  is_chain(answers, chain, a, b)
+    and chain.count(link => link.reply is :different)
+      == if are_joined(answers, a, b) { 0 } else { 1 }
 }
