@@ -27,7 +27,7 @@ pub fn Answer.link_to(self, to: RecordId) -> Link {
 }
 
 // Two records, in no order.
-pub data Pair { low: RecordId, high: RecordId }
+pub data Pair { low: RecordId, high: RecordId } where low <= high
 
 pub Pair is Ordered
 

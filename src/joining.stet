@@ -2,7 +2,7 @@
 
 import ./answers { Answer, RecordId }
 import ./groups { Groups }
-import ./meaning { Answers, Path, are_joined, is_added, is_path, was_said }
+import ./meaning { Answers, Path, are_joined, is_added, is_open, is_path, was_said }
 
 // Records that were said to be the same are in one group.
 pub spec fn follows_answers(groups: Groups, answers: Answers) -> Bool {
@@ -193,5 +193,45 @@ pub proof fn removing_keeps_support(
       prove groups.are_together(a, b)
       stay_joined(groups, before, after, a, b)
     }
+  }
+}
+
+// One more answer opens no pair.
+pub proof fn adding_opens_nothing(groups: Groups, before: Answers, answer: Answer, after: Answers) {
+  require follows_answers(groups, before), is_added(before, answer, after)
+  claim every a: RecordId, b: RecordId {
+    if is_open(after, a, b) { is_open(before, a, b) }
+  }
+
+  prove every a: RecordId, b: RecordId {
+    if are_joined(before, a, b) { are_joined(after, a, b) }
+  } by {
+    stay_joined(groups, before, after, a, b)
+  }
+}
+
+// Taking away an answer only opens pairs that have a record in its first record's group.
+pub proof fn removing_opens_little(
+  groups: Groups,
+  before: Answers,
+  answer: Answer,
+  after: Answers,
+) {
+  require follows_answers(groups, before),
+    is_supported(groups, before),
+    is_added(after, answer, before)
+  claim every a: RecordId, b: RecordId {
+    if is_open(after, a, b) and not is_open(before, a, b) {
+      groups.are_together(answer.first, a) or groups.are_together(answer.first, b)
+    }
+  }
+
+  groups_are_exact(groups, before)
+  prove every a: RecordId, b: RecordId {
+    if are_joined(before, a, b) and not groups.are_together(answer.first, a) {
+      are_joined(after, a, b)
+    }
+  } by {
+    stay_joined(groups, before, after, a, b)
   }
 }

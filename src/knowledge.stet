@@ -7,7 +7,7 @@ import ./differences { Differences, are_filed, belongs_under, file, unfile }
 import ./groups { Groups }
 import ./index { Index }
 import ./joining { follows_answers, is_supported, keeps_apart }
-import ./meaning { are_apart, are_joined, explains, is_added, rule_out, was_said }
+import ./meaning { are_apart, are_joined, explains, is_added, is_open, rule_out, was_said }
 
 pub type Knowledge {
   pub readonly book: Book,
@@ -46,6 +46,8 @@ pub fn Knowledge.relation(self, a: RecordId, b: RecordId) -> Relation {
 
 // Says whether two records are still worth asking about.
 pub fn Knowledge.is_open(self, pair: Pair) -> Bool {
+  claim result == is_open(@book.answers, pair.low, pair.high)
+
   @relation(pair.low, pair.high) is :unknown and not @book.has_doubt(pair)
 }
 

@@ -39,6 +39,13 @@ pub spec fn are_apart(answers: Answers, a: RecordId, b: RecordId) -> Bool {
   }
 }
 
+// The answers don't settle the two records, and the researcher wasn't unsure of them.
+pub spec fn is_open(answers: Answers, a: RecordId, b: RecordId) -> Bool {
+  not are_joined(answers, a, b)
+    and not are_apart(answers, a, b)
+    and not was_said(answers, a, :unsure, b)
+}
+
 // The answers rule out this reply about these records.
 pub spec fn rule_out(answers: Answers, answer: Answer) -> Bool {
   match answer.reply {

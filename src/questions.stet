@@ -8,6 +8,7 @@ import sorted { SortedMap }
 import ./answers { Pair, Question, RecordId }
 import ./index { Index }
 import ./knowledge { Knowledge }
+import ./meaning { Answers, is_open }
 
 // A suggested pair's place in the queue. Higher scores come first, and then lower ids.
 data Rank { flipped_score: Int, pair: Pair }
@@ -25,32 +26,88 @@ fn question_at(rank: Rank) -> Question {
 
 pub type Questions {
   // Every pair that was ever suggested, since a withdrawal may open a settled one again.
-  scores: Map<Pair, Int>,
+  pub readonly scores: Map<Pair, Int>,
   // Each of those pairs, under both of its records.
   mentions: Index<RecordId, Pair>,
   // Every open pair. One that has been settled is only dropped when it reaches the front.
   queue: SortedMap<Rank, ()>,
 }
+  claim @queue.is_valid()
+  claim holds_suggestions(@queue, @scores)
+  claim every record: RecordId, pair: Pair {
+    @mentions.has(record, pair)
+      == (@scores.has(pair) and (pair.low == record or pair.high == record))
+  }
+
+spec fn holds_suggestions(queue: SortedMap<Rank, ()>, scores: Map<Pair, Int>) -> Bool {
+  every rank: Rank {
+    if queue.has(rank) { scores.get(rank.pair) == flip(rank.flipped_score) }
+  }
+}
+
+pub spec fn Questions.is_queued(self, pair: Pair) -> Bool {
+  @scores.get(pair) is some(score) and @queue.has(rank_of(pair, score))
+}
+
+pub spec fn Questions.has_every_open(self, answers: Answers) -> Bool {
+  every pair, _ in @scores {
+    if is_open(answers, pair.low, pair.high) { @is_queued(pair) }
+  }
+}
+
+pub spec fn Questions.starts_open(self, answers: Answers) -> Bool {
+  if @first() is some(question) { is_open(answers, question.first, question.second) }
+}
+
+// This is a pair that was suggested, with its latest score, and with the lower id first.
+pub spec fn Questions.is_suggested(self, question: Question) -> Bool {
+  question.first <= question.second
+    and @scores.get(Pair(question.first, question.second)) == question.score
+}
 
 pub fn Questions.new() -> Questions {
+  claim result.scores.is_empty() and result.first() is none
+
   Questions { scores: Map(), mentions: Index.new(), queue: SortedMap.new() }
 }
 
 // Returns the question at the front. It's only sure to be open after `skip_closed`.
-pub fn Questions.first(self) -> Question? { question_at((try @queue.first()).key) }
+pub fn Questions.first(self) -> Question? {
+  claim if result is some(question) {
+    @is_suggested(question) and @is_queued(Pair(question.first, question.second))
+  }
+
+  claim every pair, score in @scores {
+    if @is_queued(pair) { result is some(question) and question.score >= score }
+  }
+
+  question_at((try @queue.first()).key)
+}
 
 // Returns the questions that are open, in the queue's order.
 pub fn Questions.open(self, knowledge: Knowledge) -> List<Question> {
-  var open = List<Question>()
-  for (rank, _) in @queue.pairs() {
-    if knowledge.is_open(rank.pair) { open.push(question_at(rank)) }
+  claim every question: Question {
+    result.has(question)
+      == (@is_suggested(question)
+        and @is_queued(Pair(question.first, question.second))
+        and is_open(knowledge.book.answers, question.first, question.second))
   }
 
-  open
+  @queue.keys().filter(rank => knowledge.is_open(rank.pair)).map(question_at)
 }
 
 // Adds a pair, or gives it a new score.
 pub fn Questions.add(edit self, question: Question) {
+  spec added = Pair(question.first, question.second)
+
+  claim every pair: Pair {
+    @scores.get(pair) == if pair == added { some(question.score) } else { (old @scores).get(pair) }
+  }
+
+  claim every pair: Pair {
+    @is_queued(pair) == (pair == added or (old self).is_queued(pair))
+  }
+
   pair = Pair(question.first, question.second)
   if @scores.put(pair, question.score) is some(earlier) {
     _ = @queue.remove(rank_of(pair, earlier))
@@ -63,16 +120,61 @@ pub fn Questions.add(edit self, question: Question) {
 
 // Queues every pair that has one of these records and is open.
 pub fn Questions.reopen(edit self, records: [RecordId], knowledge: Knowledge) {
-  for record in records {
-    for pair in @mentions.values(record) {
-      if knowledge.is_open(pair) { _ = @queue.put(rank_of(pair, @scores[pair]), ()) }
+  claim identical(@scores, old @scores)
+  claim every pair, _ in @scores {
+    @is_queued(pair)
+      == ((old self).is_queued(pair)
+        or (knowledge.is_open(pair) and (records.has(pair.low) or records.has(pair.high))))
+  }
+
+  for at, record in records {
+    invariant identical(@scores, old @scores)
+    invariant every pair, _ in @scores {
+      @is_queued(pair)
+        == ((old self).is_queued(pair)
+          or (knowledge.is_open(pair)
+            and (records[..at].has(pair.low) or records[..at].has(pair.high))))
     }
+
+    @reopen_one(record, knowledge)
+  }
+}
+
+fn Questions.reopen_one(edit self, record: RecordId, knowledge: Knowledge) {
+  claim identical(@scores, old @scores)
+  claim every pair, _ in @scores {
+    @is_queued(pair)
+      == ((old self).is_queued(pair)
+        or (knowledge.is_open(pair) and (pair.low == record or pair.high == record)))
+  }
+
+  pairs = @mentions.values(record)
+  for at, pair in pairs {
+    invariant @queue.is_valid() and holds_suggestions(@queue, @scores)
+    invariant every each, score in @scores {
+      @queue.has(rank_of(each, score))
+        == ((old self).is_queued(each) or (knowledge.is_open(each) and pairs[..at].has(each)))
+    }
+
+    if knowledge.is_open(pair) { _ = @queue.put(rank_of(pair, @scores[pair]), ()) }
   }
 }
 
 // Drops questions from the front until the first is open.
 pub fn Questions.skip_closed(edit self, knowledge: Knowledge) {
+  claim identical(@scores, old @scores) and @starts_open(knowledge.book.answers)
+  claim if (old self).has_every_open(knowledge.book.answers) {
+    @has_every_open(knowledge.book.answers)
+  }
+
   while @queue.first()?.key is some(rank) and not knowledge.is_open(rank.pair) {
+    invariant @queue.is_valid() and holds_suggestions(@queue, @scores)
+    invariant every each: Rank {
+      if (old @queue).has(each) and is_open(knowledge.book.answers, each.pair.low, each.pair.high) {
+        @queue.has(each)
+      }
+    }
+
     _ = @queue.remove(rank)
   }
 }
