@@ -1,9 +1,13 @@
 // Works out which name records mean one place, from a researcher's answers.
 
-import ./src/answers { Answer, AnswerId, Link, NoSuchAnswer, Question, RecordId, Refusal, Relation }
+import ./src/answers {
+  Answer, AnswerId, Link, NoSuchAnswer, Pair, Question, RecordId, Refusal, Relation,
+}
 import ./src/joining
 import ./src/knowledge { Knowledge }
-import ./src/meaning { Answers, is_open }
+import ./src/meaning {
+  Answers, are_apart, are_joined, explains, is_about, is_added, is_open, rule_out,
+}
 import ./src/questions { Questions }
 
 // What's known about a survey's records, and what's left to ask.
@@ -16,14 +20,26 @@ spec fn Survey.standing(self) -> Answers { @knowledge.book.answers }
 
 // Starts a survey in which every record is in a group of its own.
 export fn Survey.new() -> Survey {
+  claim result.standing().is_empty() and result.questions.scores.is_empty()
+
   Survey { knowledge: Knowledge.new(), questions: Questions.new() }
 }
 
 // Adds pairs that may be worth asking about. A pair that was suggested before, in either order,
 // takes the new score. Scores only decide the order of the questions.
 export fn Survey.suggest(edit self, questions: [Question]) {
-  for question in questions {
+  // **Only answers merge.**
+  claim identical(@knowledge, old @knowledge)
+
+  claim every pair: Pair {
+    @questions.scores.get(pair) == latest_score(old @questions.scores, questions, pair)
+  }
+
+  for at, question in questions {
     invariant @questions.has_every_open(@knowledge.book.answers)
+    invariant every pair: Pair {
+      @questions.scores.get(pair) == latest_score(old @questions.scores, questions[..at], pair)
+    }
 
     @questions.add(question)
   }
@@ -31,9 +47,16 @@ export fn Survey.suggest(edit self, questions: [Question]) {
   @questions.skip_closed(@knowledge)
 }
 
+spec fn latest_score(earlier: Map<Pair, Int>, questions: [Question], pair: Pair) -> Int? {
+  last = questions.last() else return earlier.get(pair)
+  if Pair(last.first, last.second) == pair { return last.score }
+  latest_score(earlier, questions[..questions.size - 1], pair)
+}
+
 // Returns the open question that has the highest score, or none if there's nothing left to ask. It
 // stays the next question until the survey changes. Its first record has the lower id.
 export fn Survey.next_question(self) -> Question? {
+  // **Never asked what's settled,** and nothing that's open is left out.
   claim if result is some(question) {
     @questions.is_suggested(question) and is_open(@standing(), question.first, question.second)
   }
@@ -44,6 +67,13 @@ export fn Survey.next_question(self) -> Question? {
     }
   }
 
+  // The researcher's time isn't wasted on a pair that they've answered, or on a record and itself.
+  claim if result is some(question) {
+    question.first != question.second
+      and every _, answer in @standing() { not is_about(answer, question.first, question.second) }
+  }
+
+  proof joining.groups_are_exact(@knowledge.groups, @standing())
   @questions.first()
 }
 
@@ -61,10 +91,40 @@ export fn Survey.open_questions(self) -> List<Question> {
 
 // Returns the "unsure" answers whose records are still not settled, in order of id. To have such a
 // pair asked again, withdraw its answer.
-export fn Survey.doubts(self) -> List<Answer> { @knowledge.doubts() }
+export fn Survey.doubts(self) -> List<Answer> {
+  claim every answer: Answer {
+    result.has(answer)
+      == (@standing().get(answer.id) == answer
+        and answer.reply is :unsure
+        and @relation(answer.first, answer.second) is :unknown)
+  }
 
-// Takes in an answer. It may be about any two records, whether or not they were asked about.
+  @knowledge.doubts()
+}
+
+// Takes in an answer. It may be about any two records, whether or not they were asked about. If
+// it's refused, the survey is left as it was.
 export fn Survey.answer(edit self, answer: Answer) fails Refusal {
+  // **Contradictions are refused and traced,** and nothing else is refused but an id that's in use.
+  claim fails == ((old self).standing().has(answer.id) or rule_out((old self).standing(), answer))
+  claim if fails Refusal.id_in_use(id) { id == answer.id and @standing().has(id) }
+  claim if fails Refusal.contradiction(chain) {
+    rule_out(@standing(), answer) and explains(@standing(), chain, answer.first, answer.second)
+  }
+
+  claim if fails {
+    identical(self, old self)
+  } else {
+    is_added((old self).standing(), answer, @standing())
+  }
+
+  claim identical(@questions.scores, old @questions.scores)
+
+  // **"Unsure" implies nothing.**
+  claim if answer.reply is :unsure {
+    every a: RecordId, b: RecordId { @relation(a, b) == (old self).relation(a, b) }
+  }
+
   @knowledge.add(answer)
   proof joining.adding_opens_nothing(
     old @knowledge.groups,
@@ -77,6 +137,17 @@ export fn Survey.answer(edit self, answer: Answer) fails Refusal {
 
 // Takes back an answer, and returns it. The survey is then as if that answer had never been given.
 export fn Survey.withdraw(edit self, id: AnswerId) -> Answer fails NoSuchAnswer {
+  // **Withdrawing is exact.** Only this answer goes, and the other claims depend on those that
+  // stand.
+  claim fails == not (old self).standing().has(id)
+  claim if fails {
+    identical(self, old self)
+  } else {
+    result.id == id and is_added(@standing(), result, (old self).standing())
+  }
+
+  claim identical(@questions.scores, old @questions.scores)
+
   answer = @knowledge.book.answers.get(id) else fail NoSuchAnswer { id }
 
   // Whatever this answer helped to settle has a record in this group.
@@ -99,27 +170,64 @@ export fn Survey.withdraw(edit self, id: AnswerId) -> Answer fails NoSuchAnswer 
 }
 
 // Returns the answers that stand, in order of id.
-export fn Survey.answers(self) -> List<Answer> { @knowledge.book.all() }
+export fn Survey.answers(self) -> List<Answer> {
+  claim every answer: Answer { result.has(answer) == (@standing().get(answer.id) == answer) }
+
+  @knowledge.book.all()
+}
 
 // Says whether the answers settle two records, directly or by inference.
-export fn Survey.relation(self, a: RecordId, b: RecordId) -> Relation { @knowledge.relation(a, b) }
+export fn Survey.relation(self, a: RecordId, b: RecordId) -> Relation {
+  claim (result is :same) == are_joined(@standing(), a, b)
+  claim (result is :different) == are_apart(@standing(), a, b)
+
+  @knowledge.relation(a, b)
+}
 
 // Returns a shortest chain of answers that settles two records, or none if they aren't settled.
 // Every link is "same", apart from exactly one "different" if the records are different places. The
 // chain from a record to itself is empty.
 export fn Survey.explain(self, from: RecordId, to: RecordId) -> List<Link>? {
+  // **Every inference has a chain.**
+  claim (result is none) == (@relation(from, to) is :unknown)
+  claim if result is some(chain) { explains(@standing(), chain, from, to) }
+
   @knowledge.explain(from, to)
 }
 
 // Returns the records that are known to mean the same place as this one, including itself, in order
 // of id.
 export fn Survey.group(self, record: RecordId) -> List<RecordId> {
+  // **Only answers merge.**
+  claim every other: RecordId { result.has(other) == are_joined(@standing(), record, other) }
+
+  // **No group holds two records that were said to be different.**
+  claim every _, answer in @standing() {
+    if result.has(answer.first) and result.has(answer.second) { answer.reply is not :different }
+  }
+
+  proof joining.groups_are_exact(@knowledge.groups, @standing())
   @knowledge.groups.members(record)
 }
 
 // Returns the groups of two or more records, in order of their lowest ids. Any other record is in a
 // group of its own.
-export fn Survey.groups(self) -> List<List<RecordId>> { @knowledge.groups.merged() }
+export fn Survey.groups(self) -> List<List<RecordId>> {
+  claim every group in result {
+    every a in group {
+      every b: RecordId { group.has(b) == are_joined(@standing(), a, b) }
+    }
+  }
+
+  claim every a: RecordId, b: RecordId {
+    if a != b and are_joined(@standing(), a, b) {
+      any group in result { group.has(a) }
+    }
+  }
+
+  proof joining.groups_are_exact(@knowledge.groups, @standing())
+  @knowledge.groups.merged()
+}
 
 // Returns the groups that are known to be other places than this record's, in order of their lowest
 // ids.
