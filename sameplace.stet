@@ -73,7 +73,6 @@ export fn Survey.next_question(self) -> Question? {
       and every _, answer in @standing() { not is_about(answer, question.first, question.second) }
   }
 
-  proof joining.groups_are_exact(@knowledge.groups, @standing())
   @questions.first()
 }
 
@@ -206,6 +205,7 @@ export fn Survey.group(self, record: RecordId) -> List<RecordId> {
     if result.has(answer.first) and result.has(answer.second) { answer.reply is not :different }
   }
 
+  // Both claims rest on this.
   proof joining.groups_are_exact(@knowledge.groups, @standing())
   @knowledge.groups.members(record)
 }

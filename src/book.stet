@@ -54,14 +54,7 @@ pub fn Book.about(self, records: [RecordId]) -> List<Answer> {
   }
 
   var found = List<Answer>()
-  for at, record in records {
-    invariant every answer: Answer {
-      found.has(answer)
-        == (@has(answer) and (records[..at].has(answer.first) or records[..at].has(answer.second)))
-    }
-
-    found += @about_one(record)
-  }
+  for record in records { found += @about_one(record) }
 
   found
 }

@@ -73,9 +73,7 @@ pub fn unfile(
 
   claim are_filed_except(differences, book, groups, answers)
 
-  for at, answer in answers {
-    invariant are_filed_except(differences, book, groups, answers[..at])
-
+  for answer in answers {
     if answer.reply is :different {
       differences.remove(groups.leaders_of(answer.first, answer.second), answer.id)
     }

@@ -64,8 +64,6 @@ pub fn Groups.merged(self) -> List<List<RecordId>> {
     }
   } by {
     prove @followers.has(@leader(a), a) or @followers.has(@leader(a), b)
-    prove @followers.count(@leader(a)) > 0
-    prove leaders.find(@leader(a)) is some(at) and groups[at].has(a)
   }
 
   groups.sorted()

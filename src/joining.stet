@@ -62,10 +62,7 @@ proof fn path_stays_in_group(
   claim groups.are_together(a, path[at])
   decreases at
 
-  if at > 0 {
-    path_stays_in_group(groups, answers, path, a, b, at - 1)
-    prove was_said(answers, path[at - 1], :same, path[at])
-  }
+  if at > 0 { path_stays_in_group(groups, answers, path, a, b, at - 1) }
 }
 
 pub proof fn joined_are_together(groups: Groups, answers: Answers, a: RecordId, b: RecordId) {
@@ -101,10 +98,7 @@ pub proof fn stay_joined(
       was_said(after, path.records[at - 1], :same, path.records[at])
     } by {
       path_stays_in_group(groups, before, path.records, a, b, at)
-      prove was_said(before, path.records[at - 1], :same, path.records[at])
     }
-
-    path_joins(after, path, a, b)
   }
 }
 
@@ -127,6 +121,7 @@ pub proof fn merge_is_supported(
     if after.are_together(a, b) { are_joined(answers, a, b) }
   } by {
     if not before.are_together(a, b) {
+      // One of the two was in x's group, and the other in y's.
       if before.are_together(a, x) {
         joined_through(answers, a, x, y, b)
       } else {
@@ -187,12 +182,7 @@ pub proof fn removing_keeps_support(
   prove every a: RecordId, b: RecordId {
     if left.are_together(a, b) { are_joined(after, a, b) }
   } by {
-    if a == b {
-      joined_to_itself(after, a)
-    } else {
-      prove groups.are_together(a, b)
-      stay_joined(groups, before, after, a, b)
-    }
+    if a == b { joined_to_itself(after, a) } else { stay_joined(groups, before, after, a, b) }
   }
 }
 

@@ -35,10 +35,6 @@ pub fn Knowledge.relation(self, a: RecordId, b: RecordId) -> Relation {
   claim (result is :different) == are_apart(@book.answers, a, b)
 
   proof joining.groups_are_exact(@groups, @book.answers)
-  prove every id, answer in @book.answers {
-    @differences.has(@groups.leaders_of(a, b), id)
-      == belongs_under(answer, @groups.leaders_of(a, b), @groups)
-  }
 
   if @groups.are_together(a, b) { return :same }
   if @differences.count(@groups.leaders_of(a, b)) > 0 { :different } else { :unknown }
@@ -168,6 +164,9 @@ fn Knowledge.remove_and_regroup(edit self, answer: Answer) {
     @book.answers,
   )
   rejoin(edit @groups, affected, proof_only(@book), proof_only(members))
+
+  // Other groups are untouched, so every "same" answer is followed again. No group has grown, so
+  // every "different" answer is still kept.
   prove every record: RecordId {
     members.has(record) or @groups.leader(record) == (old @groups).leader(record)
   }

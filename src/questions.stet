@@ -128,7 +128,6 @@ pub fn Questions.reopen(edit self, records: [RecordId], knowledge: Knowledge) {
   }
 
   for at, record in records {
-    invariant identical(@scores, old @scores)
     invariant every pair, _ in @scores {
       @is_queued(pair)
         == ((old self).is_queued(pair)
