@@ -1,5 +1,8 @@
 // Works out which name records mean one place, from a researcher's answers.
 
+// A panic partway through an edit would cost the caller its survey.
+must only panic explicitly
+
 import ./src/answers {
   Answer, AnswerId, Link, NoSuchAnswer, Pair, Question, RecordId, Refusal, Relation,
 }

@@ -31,7 +31,11 @@ pub data Pair { low: RecordId, high: RecordId } where low <= high
 
 pub Pair is Ordered
 
-pub fn Pair.new(a: RecordId, b: RecordId) -> Pair { Pair { low: min(a, b), high: max(a, b) } }
+pub fn Pair.new(a: RecordId, b: RecordId) -> Pair {
+  claim (result.low, result.high) == (a, b) or (result.low, result.high) == (b, a)
+
+  Pair { low: min(a, b), high: max(a, b) }
+}
 
 // Why an answer wasn't taken in. The survey is left as it was.
 pub type Refusal =

@@ -69,7 +69,7 @@ pub fn Book.has_doubt(self, pair: Pair) -> Bool {
 }
 
 pub fn Book.add(edit self, answer: Answer) {
-  require not @answers.has(answer.id)
+  proved require not @answers.has(answer.id)
 
   claim every id: AnswerId {
     @answers.get(id) == if id == answer.id { some(answer) } else { (old @answers).get(id) }
@@ -82,7 +82,7 @@ pub fn Book.add(edit self, answer: Answer) {
 }
 
 pub fn Book.remove(edit self, answer: Answer) {
-  require @answers.get(answer.id) == answer
+  proved require @has(answer)
 
   claim every id: AnswerId {
     @answers.get(id) == if id == answer.id { none } else { (old @answers).get(id) }

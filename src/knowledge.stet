@@ -7,7 +7,7 @@ import ./differences { Differences, are_filed, belongs_under, file, unfile }
 import ./groups { Groups }
 import ./index { Index }
 import ./joining { follows_answers, is_supported, keeps_apart }
-import ./meaning { are_apart, are_joined, explains, is_added, is_open, rule_out, was_said }
+import ./meaning { are_apart, are_joined, explains, is_added, is_open, rule_out }
 
 pub type Knowledge {
   pub readonly book: Book,
