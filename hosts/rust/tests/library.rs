@@ -1,6 +1,7 @@
 //! Calls the built library as a survey's program would.
 
-use stet_sameplace::{stet, Answer, AnswerId, RecordId, Refusal, Reply, Survey};
+use std::{sync::Mutex, thread};
+use stet_sameplace::{stet, Answer, AnswerId, Question, RecordId, Refusal, Reply, Survey};
 
 fn said(id: u64, first: u64, reply: Reply, second: u64) -> Answer {
     Answer { id: AnswerId(id), first: RecordId(first), second: RecordId(second), reply }
@@ -26,4 +27,61 @@ fn a_refusal_arrives_as_its_own_type() {
     let error = survey.answer(&said(1, 2, Reply::Same, 3)).unwrap_err();
     assert_eq!(error.to_string(), "there's already an answer 1");
     assert!(matches!(error, stet::Error::Failed(Refusal::IdInUse(AnswerId(1)))));
+}
+
+/// Pairs of records 0 to 11, with scores that have little to do with the truth.
+fn all_pairs() -> Vec<Question> {
+    let pair =
+        |a, b| Question { first: RecordId(a), second: RecordId(b), score: (a * b % 7) as i64 };
+    (0..12).flat_map(|b| (0..b).map(move |a| pair(a, b))).collect()
+}
+
+#[test]
+fn a_survey_is_rebuilt_from_its_answers_and_pairs() {
+    let mut survey = Survey::new().unwrap();
+    survey.suggest(&all_pairs()).unwrap();
+    for id in 0..14 {
+        let next = survey.next_question().unwrap().unwrap();
+        let reply = [Reply::Same, Reply::Different, Reply::Unsure][id as usize % 3];
+        survey.answer(&said(id, next.first.0, reply, next.second.0)).unwrap();
+    }
+    survey.withdraw(AnswerId(3)).unwrap();
+
+    let mut saved = survey.answers().unwrap();
+    saved.reverse();
+    let mut rebuilt = survey_of(&saved);
+    rebuilt.suggest(&all_pairs()).unwrap();
+
+    assert_eq!(rebuilt.groups().unwrap(), survey.groups().unwrap());
+    assert_eq!(rebuilt.open_questions().unwrap(), survey.open_questions().unwrap());
+    for Question { first, second, .. } in all_pairs() {
+        assert_eq!(rebuilt.explain(first, second).unwrap(), survey.explain(first, second).unwrap());
+    }
+}
+
+#[test]
+fn of_two_researchers_who_disagree_at_once_one_is_refused() {
+    let survey = Mutex::new(Survey::new().unwrap());
+    let answer_all = |first_id: u64, reply: Reply| {
+        for n in 0..1_000 {
+            let outcome =
+                survey.lock().unwrap().answer(&said(first_id + n, 2 * n, reply, 2 * n + 1));
+            if let Err(error) = outcome {
+                let stet::Error::Failed(Refusal::Contradiction(chain)) = error else {
+                    panic!("{error}");
+                };
+                assert!(matches!(&chain[..], [link] if link.answer.0 % 1_000 == n));
+            }
+        }
+    };
+    thread::scope(|scope| {
+        scope.spawn(|| answer_all(0, Reply::Same));
+        scope.spawn(|| answer_all(1_000, Reply::Different));
+    });
+
+    let survey = survey.into_inner().unwrap();
+    let answers = survey.answers().unwrap();
+    assert_eq!(answers.len(), 1_000);
+    let merged = answers.iter().filter(|answer| answer.reply == Reply::Same).count();
+    assert_eq!(survey.groups().unwrap().len(), merged);
 }
