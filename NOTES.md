@@ -19,3 +19,17 @@
    earlier ones is refused and changes nothing, and I'm shown which ones.
 6. **Every inference has a chain** that leads from one record to the other, by answers that still
    stand.
+
+## Other rules
+- Any id is a record, in a group of its own until an answer says otherwise. The library can't tell a
+  mistyped id from a real one, so the caller checks that.
+- A record is the same as itself. That pair is never asked, and "different" about it is refused with
+  an empty chain.
+- An answer that repeats or follows from earlier ones is kept, and still counts if those are
+  withdrawn.
+- A later answer never replaces an earlier one. "Unsure" about a settled pair leaves it settled, and
+  an "unsure" still stands after its pair is settled, so the pair isn't asked if it's unsettled again.
+- A refusal shows one shortest chain. If others remain after a withdrawal, the next try shows another.
+- A withdrawn answer's id can be used again.
+- Questions with equal scores go in order of their record ids.
+- Only suggested pairs are asked. When none is left, other pairs may still be unknown.
