@@ -2,7 +2,7 @@
 // places, keeps those that the answers allow, and calls a pair settled if they all agree on it.
 
 import ../sameplace { Survey }
-import ../src/answers { Answer, Link, Question, RecordId, Relation, Reply }
+import ../src/answers { Answer, AnswerId, Link, NoSuchAnswer, Question, RecordId, Relation, Reply }
 import ./helpers { question, record, records, said }
 
 const record_count = 6
@@ -10,11 +10,18 @@ const record_count = 6
 // With so few records, generated steps often meet.
 type Number = Int where 0 <= it < record_count
 
+// Ids come in any order, and often repeat. There are more of them than there are pairs.
+type Id = Int where 0 <= it < 24
+
 type Step =
-  | answer(Number, Reply, Number)
-  | answer_next_question(Reply)
-  | withdraw(u8)
-  | suggest(Number, Number, Int)
+  | answer(Id, Number, Reply, Number)
+  | answer_next_question(Id, Reply)
+  // Withdraws an id that may not be in use.
+  | withdraw(Id)
+  | withdraw_standing(u8)
+  // Withdraws an answer that stands, and gives another under its id.
+  | replace(u8, Number, Reply, Number)
+  | suggest(List<(Number, Number, Int)>)
 
 // The place of each record.
 type World = List<Int>
@@ -71,37 +78,62 @@ fn Model.open_questions(self) -> List<Question> {
     .sorted_by(pair => (-i128(pair.score), pair.first, pair.second))
 }
 
-fn take_step(edit survey: Survey, edit model: Model, step: Step, id: Int) {
-  match step {
-    :answer(a, reply, b) => {
-      answer = said(id, a, reply, b)
-      if worlds_allowed_by(model.answers + [answer]).is_empty() {
-        chain = survey.explain(record(a), record(b)) else panic("a contradiction has no chain")
-        expect survey.answer(answer) fails :contradiction(found) and found == chain
-      } else {
-        survey.answer(answer)
-        model.answers.push(answer)
-      }
-    }
-    :answer_next_question(reply) => {
-      next = survey.next_question() else return
+fn Model.choose_id(self, choice: u8) -> AnswerId? {
+  if @answers.is_empty() { none } else { @answers[choice % @answers.size].id }
+}
 
-      // Whatever the reply, it can't be refused.
+fn give(edit survey: Survey, edit model: Model, answer: Answer) {
+  if model.answers.any(other => other.id == answer.id) {
+    expect survey.answer(answer) fails :id_in_use(id) and id == answer.id
+  } else if worlds_allowed_by(model.answers + [answer]).is_empty() {
+    chain = survey.explain(answer.first, answer.second) else panic("a contradiction has no chain")
+    expect survey.answer(answer) fails :contradiction(found) and found == chain
+  } else {
+    survey.answer(answer)
+    model.answers.push(answer)
+    model.answers.sort_by(each => each.id)
+  }
+}
+
+fn withdraw(edit survey: Survey, edit model: Model, id: AnswerId) {
+  if model.answers.find_where(answer => answer.id == id) is some(at) {
+    expect survey.withdraw(id) == model.answers.remove(at)
+  } else {
+    expect survey.withdraw(id) fails NoSuchAnswer { id: missing } and missing == id
+  }
+}
+
+fn suggest(edit survey: Survey, edit model: Model, pairs: [(Number, Number, Int)]) {
+  survey.suggest(pairs.map(((a, b, score)) => question(a, b, score)))
+  for (a, b, score) in pairs {
+    latest = question(min(a, b), max(a, b), score)
+    model.suggested.retain(pair => (pair.first, pair.second) != (latest.first, latest.second))
+    model.suggested.push(latest)
+  }
+}
+
+fn take_step(edit survey: Survey, edit model: Model, step: Step) {
+  match step {
+    :answer(id, a, reply, b) => give(edit survey, edit model, said(id, a, reply, b))
+    :answer_next_question(id, reply) => {
+      next = survey.next_question() else return
       answer = said(id, Int(next.first), reply, Int(next.second))
-      survey.answer(answer)
-      model.answers.push(answer)
+
+      // Whatever the reply, it can't be a contradiction.
+      expect not worlds_allowed_by(model.answers + [answer]).is_empty()
+      give(edit survey, edit model, answer)
     }
-    :suggest(a, b, score) => {
-      survey.suggest([question(a, b, score)])
-      latest = question(min(a, b), max(a, b), score)
-      model.suggested.retain(pair => (pair.first, pair.second) != (latest.first, latest.second))
-      model.suggested.push(latest)
+    :withdraw(id) => withdraw(edit survey, edit model, AnswerId(u64(id)))
+    :withdraw_standing(choice) => {
+      id = model.choose_id(choice) else return
+      withdraw(edit survey, edit model, id)
     }
-    :withdraw(choice) => {
-      if model.answers.is_empty() { return }
-      answer = model.answers.remove(choice % model.answers.size)
-      expect survey.withdraw(answer.id) == answer
+    :replace(choice, a, reply, b) => {
+      id = model.choose_id(choice) else return
+      withdraw(edit survey, edit model, id)
+      give(edit survey, edit model, said(Int(id), a, reply, b))
     }
+    :suggest(pairs) => suggest(edit survey, edit model, pairs)
   }
 }
 
@@ -176,16 +208,14 @@ test "a survey agrees with the model after every step" (steps: List<Step>, start
   // Generated steps seldom suggest most of the pairs.
   if starts_full {
     for b in 0..record_count {
-      for a in 0..b {
-        take_step(edit survey, edit model, :suggest(a, b, a * b % 4), 0)
-      }
+      for a in 0..b { suggest(edit survey, edit model, [(a, b, a * b % 4)]) }
     }
   }
 
-  for id, step in steps {
-    take_step(edit survey, edit model, step, id)
+  expect_agreement(survey, model)
+  for step in steps {
+    take_step(edit survey, edit model, step)
     expect_agreement(survey, model)
+    expect_good_chains(survey, model)
   }
-
-  expect_good_chains(survey, model)
 }
