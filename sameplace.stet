@@ -9,7 +9,8 @@ import ./src/answers {
 import ./src/joining
 import ./src/knowledge { Knowledge }
 import ./src/meaning {
-  Answers, are_apart, are_joined, explains, is_about, is_added, is_open, rule_out,
+  Answers, are_answers_in_order, are_apart, are_joined, are_questions_in_order,
+  are_records_in_order, explains, is_about, is_added, is_asked_before, is_open, rule_out,
 }
 import ./src/questions { Questions }
 
@@ -70,6 +71,13 @@ export fn Survey.next_question(self) -> Question? {
     }
   }
 
+  // Ties go by the records' ids.
+  claim every other: Question {
+    if @questions.is_suggested(other) and is_open(@standing(), other.first, other.second) {
+      result is some(question) and (question == other or is_asked_before(question, other))
+    }
+  }
+
   // The researcher's time isn't wasted on a pair that they've answered, or on a record and itself.
   claim if result is some(question) {
     question.first != question.second
@@ -88,6 +96,8 @@ export fn Survey.open_questions(self) -> List<Question> {
         and is_open(@standing(), question.first, question.second))
   }
 
+  claim are_questions_in_order(result)
+
   @questions.open(@knowledge)
 }
 
@@ -100,6 +110,8 @@ export fn Survey.doubts(self) -> List<Answer> {
         and answer.reply is :unsure
         and @relation(answer.first, answer.second) is :unknown)
   }
+
+  claim are_answers_in_order(result)
 
   @knowledge.doubts()
 }
@@ -174,6 +186,7 @@ export fn Survey.withdraw(edit self, id: AnswerId) -> Answer fails NoSuchAnswer 
 // Returns the answers that stand, in order of id.
 export fn Survey.answers(self) -> List<Answer> {
   claim every answer: Answer { result.has(answer) == (@standing().get(answer.id) == answer) }
+  claim are_answers_in_order(result)
 
   @knowledge.book.all()
 }
@@ -202,13 +215,14 @@ export fn Survey.explain(self, from: RecordId, to: RecordId) -> List<Link>? {
 export fn Survey.group(self, record: RecordId) -> List<RecordId> {
   // **Only answers merge.**
   claim every other: RecordId { result.has(other) == are_joined(@standing(), record, other) }
+  claim are_records_in_order(result)
 
   // **No group holds two records that were said to be different.**
   claim every _, answer in @standing() {
     if result.has(answer.first) and result.has(answer.second) { answer.reply is not :different }
   }
 
-  // Both claims rest on this.
+  // The two rules rest on this.
   proof joining.groups_are_exact(@knowledge.groups, @standing())
   @knowledge.groups.members(record)
 }

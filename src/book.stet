@@ -2,6 +2,7 @@
 
 import ./answers { Answer, AnswerId, Pair, RecordId }
 import ./index { Index }
+import ./meaning { are_answers_in_order }
 
 pub type Book {
   pub readonly answers: Map<AnswerId, Answer>,
@@ -33,6 +34,7 @@ pub fn Book.new() -> Book {
 // Returns every answer, in order of id.
 pub fn Book.all(self) -> List<Answer> {
   claim every answer: Answer { result.has(answer) == @has(answer) }
+  claim are_answers_in_order(result)
 
   @answers.values().sorted_by(answer => answer.id)
 }

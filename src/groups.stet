@@ -3,6 +3,7 @@
 
 import ./answers { Pair, RecordId }
 import ./index { Index }
+import ./meaning { are_records_in_order }
 
 // Each follower points straight to its leader, unlike in union-find, so a lookup edits nothing.
 pub type Groups { leaders: Map<RecordId, RecordId>, followers: Index<RecordId, RecordId> }
@@ -34,6 +35,7 @@ pub fn Groups.leaders_of(self, a: RecordId, b: RecordId) -> Pair { Pair(@leader(
 // Returns the whole of a record's group, in order of id.
 pub fn Groups.members(self, record: RecordId) -> List<RecordId> {
   claim every other: RecordId { result.has(other) == @are_together(record, other) }
+  claim are_records_in_order(result)
 
   leader = @leader(record)
   var members = @followers.values(leader)

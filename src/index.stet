@@ -23,6 +23,7 @@ pub fn Index.count(self, key: K) -> Size {
 // Returns the values under a key, in no particular order.
 pub fn Index.values(self, key: K) -> List<V> {
   claim every value: V { result.has(value) == @has(key, value) }
+  claim result.all_distinct(value => value)
 
   set = @sets.get(key) else return []
   set.keys()
@@ -31,6 +32,7 @@ pub fn Index.values(self, key: K) -> List<V> {
 // Returns the keys that have any values.
 pub fn Index.keys(self) -> List<K> {
   claim every key: K { result.has(key) == (@count(key) > 0) }
+  claim result.all_distinct(key => key)
 
   @sets.keys()
 }

@@ -1,7 +1,7 @@
 // Says what a set of answers means, in the terms that the claims use. None of this is ever run, and
 // it calls none of the code that it judges.
 
-import ./answers { Answer, AnswerId, Link, RecordId, Reply }
+import ./answers { Answer, AnswerId, Link, Question, RecordId, Reply }
 
 pub type Answers = Map<AnswerId, Answer>
 
@@ -81,4 +81,24 @@ pub spec fn explains(answers: Answers, chain: [Link], a: RecordId, b: RecordId) 
   is_chain(answers, chain, a, b)
     and chain.count(link => link.reply is :different)
       == if are_joined(answers, a, b) { 0 } else { 1 }
+}
+
+// Each record has a higher id than those before it, so none comes twice.
+pub spec fn are_records_in_order(records: [RecordId]) -> Bool {
+  records.strictly_sorted((a, b) => a < b)
+}
+
+// Each answer has a higher id than those before it, so none comes twice.
+pub spec fn are_answers_in_order(answers: [Answer]) -> Bool {
+  answers.strictly_sorted((a, b) => a.id < b.id)
+}
+
+// Higher scores come first, and then lower ids.
+pub spec fn is_asked_before(a: Question, b: Question) -> Bool {
+  if a.score != b.score { return a.score > b.score }
+  if a.first != b.first { a.first < b.first } else { a.second < b.second }
+}
+
+pub spec fn are_questions_in_order(questions: [Question]) -> Bool {
+  questions.strictly_sorted((a, b) => is_asked_before(a, b))
 }

@@ -8,7 +8,7 @@ import sorted { SortedMap }
 import ./answers { Pair, Question, RecordId }
 import ./index { Index }
 import ./knowledge { Knowledge }
-import ./meaning { Answers, is_open }
+import ./meaning { Answers, are_questions_in_order, is_asked_before, is_open }
 
 // A suggested pair's place in the queue. Higher scores come first, and then lower ids.
 data Rank { flipped_score: Int, pair: Pair }
@@ -81,6 +81,12 @@ pub fn Questions.first(self) -> Question? {
     if @is_queued(pair) { result is some(question) and question.score >= score }
   }
 
+  claim every other: Question {
+    if @is_suggested(other) and @is_queued(Pair(other.first, other.second)) {
+      result is some(question) and (question == other or is_asked_before(question, other))
+    }
+  }
+
   question_at((try @queue.first()).key)
 }
 
@@ -93,7 +99,14 @@ pub fn Questions.open(self, knowledge: Knowledge) -> List<Question> {
         and is_open(knowledge.book.answers, question.first, question.second))
   }
 
-  @queue.keys().filter(rank => knowledge.is_open(rank.pair)).map(question_at)
+  claim are_questions_in_order(result)
+
+  proof @queue.is_ascending_when_valid()
+  ranks = @queue.keys()
+  prove ranks.strictly_sorted((a, b) => a < b)
+  open_ranks = ranks.filter(rank => knowledge.is_open(rank.pair))
+  prove open_ranks.strictly_sorted((a, b) => a < b)
+  open_ranks.map(question_at)
 }
 
 // Adds a pair, or gives it a new score.
