@@ -9,7 +9,7 @@ import ./src/answers {
 import ./src/joining
 import ./src/knowledge { Knowledge }
 import ./src/meaning {
-  Answers, are_answers_in_order, are_apart, are_joined, are_questions_in_order,
+  Answers, are_answers_in_order, are_apart, are_groups_in_order, are_joined, are_questions_in_order,
   are_records_in_order, explains, is_about, is_added, is_asked_before, is_open, rule_out,
 }
 import ./src/questions { Questions }
@@ -241,6 +241,9 @@ export fn Survey.groups(self) -> List<List<RecordId>> {
       any group in result { group.has(a) }
     }
   }
+
+  claim every group in result { group.size >= 2 }
+  claim are_groups_in_order(result)
 
   proof joining.groups_are_exact(@knowledge.groups, @standing())
   @knowledge.groups.merged()

@@ -3,12 +3,15 @@
 
 import ./answers { Pair, RecordId }
 import ./index { Index }
-import ./meaning { are_records_in_order }
+import ./meaning { are_groups_in_order, are_records_in_order }
 
 // Each follower points straight to its leader, unlike in union-find, so a lookup edits nothing.
 pub type Groups { leaders: Map<RecordId, RecordId>, followers: Index<RecordId, RecordId> }
   claim every _, leader in @leaders { not @leaders.has(leader) }
   claim are_mirrored(@leaders, @followers)
+
+// A group always has its leader, so it has a first member to be sorted by.
+type Members = List<RecordId> where it.size > 0
 
 spec fn are_mirrored(
   leaders: Map<RecordId, RecordId>,
@@ -33,7 +36,7 @@ pub fn Groups.are_together(self, a: RecordId, b: RecordId) -> Bool { @leader(a) 
 pub fn Groups.leaders_of(self, a: RecordId, b: RecordId) -> Pair { Pair(@leader(a), @leader(b)) }
 
 // Returns the whole of a record's group, in order of id.
-pub fn Groups.members(self, record: RecordId) -> List<RecordId> {
+pub fn Groups.members(self, record: RecordId) -> Members {
   claim every other: RecordId { result.has(other) == @are_together(record, other) }
   claim are_records_in_order(result)
 
@@ -58,8 +61,11 @@ pub fn Groups.merged(self) -> List<List<RecordId>> {
     }
   }
 
+  claim every group in result { group.size >= 2 }
+  claim are_groups_in_order(result)
+
   leaders = @followers.keys()
-  groups = leaders.map(leader => @members(leader))
+  groups = @led_by(leaders)
   prove every a: RecordId, b: RecordId {
     if a != b and @are_together(a, b) {
       any group in groups { group.has(a) }
@@ -68,7 +74,30 @@ pub fn Groups.merged(self) -> List<List<RecordId>> {
     prove @followers.has(@leader(a), a) or @followers.has(@leader(a), b)
   }
 
-  groups.sorted()
+  groups
+}
+
+// Returns the groups of these leaders, in order of their lowest ids.
+pub fn Groups.led_by(self, leaders: [RecordId]) -> List<List<RecordId>> {
+  proved require leaders.all_distinct(leader => leader)
+  proved require every leader in leaders { @leader(leader) == leader }
+
+  claim every group in result {
+    every a in group {
+      every b: RecordId { group.has(b) == @are_together(a, b) }
+    }
+  }
+
+  claim every record: RecordId {
+    leaders.has(@leader(record)) == any group in result { group.has(record) }
+  }
+
+  claim are_groups_in_order(result)
+
+  groups: List<Members> = leaders.map(leader => @members(leader))
+  prove every at, group in groups { group.has(leaders[at]) and @leader(group[0]) == leaders[at] }
+  prove groups.all_distinct(group => group[0])
+  groups.sorted_by(group => group[0])
 }
 
 // Returns a and b, starting with the one whose group is smaller. If that's always the group that

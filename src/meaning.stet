@@ -88,6 +88,14 @@ pub spec fn are_records_in_order(records: [RecordId]) -> Bool {
   records.strictly_sorted((a, b) => a < b)
 }
 
+// No group is empty, and each starts with a higher id than those before it, so none comes twice.
+pub spec fn are_groups_in_order(groups: [List<RecordId>]) -> Bool {
+  (every group in groups { group.size > 0 and are_records_in_order(group) })
+    and every later in 0..groups.size {
+      every earlier in 0..later { groups[earlier][0] < groups[later][0] }
+    }
+}
+
 // Each answer has a higher id than those before it, so none comes twice.
 pub spec fn are_answers_in_order(answers: [Answer]) -> Bool {
   answers.strictly_sorted((a, b) => a.id < b.id)
