@@ -10,7 +10,8 @@ import ./src/joining
 import ./src/knowledge { Knowledge }
 import ./src/meaning {
   Answers, are_answers_in_order, are_apart, are_groups_in_order, are_joined, are_questions_in_order,
-  are_records_in_order, explains, is_about, is_added, is_asked_before, is_open, rule_out,
+  are_records_in_order, explains, is_about, is_added, is_asked_before, is_open, is_whole_group,
+  rule_out,
 }
 import ./src/questions { Questions }
 
@@ -230,12 +231,7 @@ export fn Survey.group(self, record: RecordId) -> List<RecordId> {
 // Returns the groups of two or more records, in order of their lowest ids. Any other record is in a
 // group of its own.
 export fn Survey.groups(self) -> List<List<RecordId>> {
-  claim every group in result {
-    every a in group {
-      every b: RecordId { group.has(b) == are_joined(@standing(), a, b) }
-    }
-  }
-
+  claim every group in result { is_whole_group(@standing(), group) }
   claim every a: RecordId, b: RecordId {
     if a != b and are_joined(@standing(), a, b) {
       any group in result { group.has(a) }
@@ -252,5 +248,20 @@ export fn Survey.groups(self) -> List<List<RecordId>> {
 // Returns the groups that are known to be other places than this record's, in order of their lowest
 // ids.
 export fn Survey.different_from(self, record: RecordId) -> List<List<RecordId>> {
+  claim every group in result { is_whole_group(@standing(), group) }
+  claim every other: RecordId {
+    are_apart(@standing(), record, other) == any group in result { group.has(other) }
+  }
+
+  claim are_groups_in_order(result)
+
+  // No place is ever reported to differ from itself.
+  claim every group in result {
+    every other in group {
+      other != record and not are_joined(@standing(), record, other)
+    }
+  }
+
+  proof joining.groups_are_exact(@knowledge.groups, @standing())
   @knowledge.different_from(record)
 }

@@ -7,7 +7,9 @@ import ./differences { Differences, are_filed, belongs_under, file, unfile }
 import ./groups { Groups }
 import ./index { Index }
 import ./joining { follows_answers, is_supported, keeps_apart }
-import ./meaning { are_apart, are_joined, explains, is_added, is_open, rule_out }
+import ./meaning {
+  are_apart, are_groups_in_order, are_joined, explains, is_added, is_open, is_whole_group, rule_out,
+}
 
 pub type Knowledge {
   pub readonly book: Book,
@@ -66,14 +68,38 @@ pub fn Knowledge.explain(self, from: RecordId, to: RecordId) -> List<Link>? {
 
 // Returns the groups that are known to differ from a record's, in order of their lowest ids.
 pub fn Knowledge.different_from(self, record: RecordId) -> List<List<RecordId>> {
+  claim every group in result { is_whole_group(@book.answers, group) }
+  claim every other: RecordId {
+    are_apart(@book.answers, record, other) == any group in result { group.has(other) }
+  }
+
+  claim are_groups_in_order(result)
+
+  proof joining.groups_are_exact(@groups, @book.answers)
+
+  answers = @book.about(@groups.members(record))
   var leaders = Set<RecordId>()
-  for answer in @book.about(@groups.members(record)) {
+  for at, answer in answers {
+    invariant every leader: RecordId {
+      leaders.has(leader) == any done in answers[..at] {
+        belongs_under(done, Pair(@groups.leader(record), leader), @groups)
+      }
+    }
+
     if answer.reply is not :different { continue }
     other = if @groups.are_together(record, answer.first) { answer.second } else { answer.first }
     leaders.add(@groups.leader(other))
   }
 
-  leaders.map(leader => @groups.members(leader)).sorted()
+  prove every other: RecordId {
+    if are_apart(@book.answers, record, other) { leaders.has(@groups.leader(other)) }
+  }
+
+  prove every other: RecordId {
+    if leaders.has(@groups.leader(other)) { are_apart(@book.answers, record, other) }
+  }
+
+  @groups.led_by(leaders.keys())
 }
 
 table contradicts(reply: Reply, known: Relation) -> Bool {

@@ -30,6 +30,13 @@ pub spec fn are_joined(answers: Answers, a: RecordId, b: RecordId) -> Bool {
   any path: Path { is_path(answers, path.records, a, b) }
 }
 
+// The list has all that's joined to any of its records, and nothing else.
+pub spec fn is_whole_group(answers: Answers, group: [RecordId]) -> Bool {
+  every a in group {
+    every b: RecordId { group.has(b) == are_joined(answers, a, b) }
+  }
+}
+
 // A record that's joined to a was said to be different from one that's joined to b.
 pub spec fn are_apart(answers: Answers, a: RecordId, b: RecordId) -> Bool {
   any _, answer in answers {
