@@ -10,7 +10,7 @@ import ./src/joining
 import ./src/knowledge { Knowledge }
 import ./src/meaning {
   Answers, are_answers_in_order, are_apart, are_groups_in_order, are_joined, are_questions_in_order,
-  are_records_in_order, explains, is_about, is_added, is_asked_before, is_open, is_whole_group,
+  are_records_in_order, is_about, is_added, is_asked_before, is_best_chain, is_open, is_whole_group,
   rule_out,
 }
 import ./src/questions { Questions }
@@ -124,7 +124,7 @@ export fn Survey.answer(edit self, answer: Answer) fails Refusal {
   claim fails == ((old self).standing().has(answer.id) or rule_out((old self).standing(), answer))
   claim if fails Refusal.id_in_use(id) { id == answer.id and @standing().has(id) }
   claim if fails Refusal.contradiction(chain) {
-    rule_out(@standing(), answer) and explains(@standing(), chain, answer.first, answer.second)
+    rule_out(@standing(), answer) and is_best_chain(@standing(), chain, answer.first, answer.second)
   }
 
   claim if fails {
@@ -206,7 +206,7 @@ export fn Survey.relation(self, a: RecordId, b: RecordId) -> Relation {
 export fn Survey.explain(self, from: RecordId, to: RecordId) -> List<Link>? {
   // **Every inference has a chain.**
   claim (result is none) == (@relation(from, to) is :unknown)
-  claim if result is some(chain) { explains(@standing(), chain, from, to) }
+  claim if result is some(chain) { is_best_chain(@standing(), chain, from, to) }
 
   @knowledge.explain(from, to)
 }

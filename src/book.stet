@@ -45,6 +45,8 @@ pub fn Book.about_one(self, record: RecordId) -> List<Answer> {
     result.has(answer) == (@has(answer) and (answer.first == record or answer.second == record))
   }
 
+  claim result.all_distinct(answer => answer.id)
+
   @mentions.values(record).map(id => @answers[id])
 }
 

@@ -8,7 +8,8 @@ import ./groups { Groups }
 import ./index { Index }
 import ./joining { follows_answers, is_supported, keeps_apart }
 import ./meaning {
-  are_apart, are_groups_in_order, are_joined, explains, is_added, is_open, is_whole_group, rule_out,
+  are_apart, are_groups_in_order, are_joined, is_added, is_best_chain, is_open, is_whole_group,
+  rule_out,
 }
 
 pub type Knowledge {
@@ -60,7 +61,7 @@ pub fn Knowledge.doubts(self) -> List<Answer> {
 pub fn Knowledge.explain(self, from: RecordId, to: RecordId) -> List<Link>? {
   claim (result is not none)
     == (are_joined(@book.answers, from, to) or are_apart(@book.answers, from, to))
-  claim if result is some(chain) { explains(@book.answers, chain, from, to) }
+  claim if result is some(chain) { is_best_chain(@book.answers, chain, from, to) }
 
   if @relation(from, to) is :unknown { return none }
   chains.shortest(@book, @groups, from, to)
@@ -117,7 +118,8 @@ pub fn Knowledge.add(edit self, answer: Answer) {
   }
 
   claim if fails Refusal.contradiction(chain) {
-    rule_out(@book.answers, answer) and explains(@book.answers, chain, answer.first, answer.second)
+    rule_out(@book.answers, answer)
+      and is_best_chain(@book.answers, chain, answer.first, answer.second)
   }
 
   claim if answer.reply is :unsure {

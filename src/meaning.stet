@@ -90,6 +90,40 @@ pub spec fn explains(answers: Answers, chain: [Link], a: RecordId, b: RecordId) 
       == if are_joined(answers, a, b) { 0 } else { 1 }
 }
 
+pub spec data Chain { links: List<Link> }
+
+// No chain with fewer links explains the two records.
+pub spec fn is_shortest(answers: Answers, chain: [Link], a: RecordId, b: RecordId) -> Bool {
+  every other: Chain {
+    if explains(answers, other.links, a, b) { chain.size <= other.links.size }
+  }
+}
+
+// Reads a chain's ids as the digits of one number, with the last link's as the highest. So a longer
+// chain weighs more, and of two equally long ones, the last ids that differ decide.
+pub spec fn weight(chain: [Link]) -> Int {
+  claim result >= chain.size
+
+  if chain.size == 0 { 0 } else { with_digit(weight(chain[1..]), chain[0].answer) }
+}
+
+// The digits run from 1 to 2^64, so that an id of 0 counts too.
+pub spec fn with_digit(number: Int, id: AnswerId) -> Int { number * (1 << 64) + Int(id) + 1 }
+
+// No chain that weighs less explains the two records. This decides between equally short ones.
+pub spec fn is_lightest(answers: Answers, chain: [Link], a: RecordId, b: RecordId) -> Bool {
+  every other: Chain {
+    if explains(answers, other.links, a, b) { weight(chain) <= weight(other.links) }
+  }
+}
+
+// The chain explains the two records, and no other should be shown in its place.
+pub spec fn is_best_chain(answers: Answers, chain: [Link], a: RecordId, b: RecordId) -> Bool {
+  explains(answers, chain, a, b)
+    and is_shortest(answers, chain, a, b)
+    and is_lightest(answers, chain, a, b)
+}
+
 // Each record has a higher id than those before it, so none comes twice.
 pub spec fn are_records_in_order(records: [RecordId]) -> Bool {
   records.strictly_sorted((a, b) => a < b)
