@@ -1,7 +1,11 @@
 // Works out which name records mean one place, from a researcher's answers.
 
-// A panic partway through an edit would cost the caller its survey.
+// A panic partway through an edit would cost the caller its survey. So each call claims that it has
+// none, apart from `suggest` and `withdraw`. Those reach `SortedMap.put`, which panics at 2^48
+// entries, and the prover can't rule that out even from a limit on the map's size.
 must only panic explicitly
+must terminate
+must be proved
 
 import ./src/answers {
   Answer, AnswerId, Link, NoSuchAnswer, Pair, Question, RecordId, Refusal, Relation,
@@ -25,6 +29,7 @@ spec fn Survey.standing(self) -> Answers { @knowledge.book.answers }
 
 // Starts a survey in which every record is in a group of its own.
 export fn Survey.new() -> Survey {
+  claim never panics
   claim result.standing().is_empty() and result.questions.scores.is_empty()
 
   Survey { knowledge: Knowledge.new(), questions: Questions.new() }
@@ -61,6 +66,8 @@ spec fn latest_score(earlier: Map<Pair, Int>, questions: [Question], pair: Pair)
 // Returns the open question that has the highest score, or none if there's nothing left to ask. It
 // stays the next question until the survey changes. Its first record has the lower id.
 export fn Survey.next_question(self) -> Question? {
+  claim never panics
+
   // **Never asked what's settled,** and nothing that's open is left out.
   claim if result is some(question) {
     @questions.is_suggested(question) and is_open(@standing(), question.first, question.second)
@@ -91,6 +98,8 @@ export fn Survey.next_question(self) -> Question? {
 // Returns the suggested pairs that the answers don't settle and that nobody was unsure of, best
 // first. An answer to one may settle others, so take each one to ask from `next_question`.
 export fn Survey.open_questions(self) -> List<Question> {
+  claim never panics
+
   claim every question: Question {
     result.has(question)
       == (@questions.is_suggested(question)
@@ -105,6 +114,8 @@ export fn Survey.open_questions(self) -> List<Question> {
 // Returns the "unsure" answers whose records are still not settled, in order of id. To have such a
 // pair asked again, withdraw its answer.
 export fn Survey.doubts(self) -> List<Answer> {
+  claim never panics
+
   claim every answer: Answer {
     result.has(answer)
       == (@standing().get(answer.id) == answer
@@ -120,6 +131,8 @@ export fn Survey.doubts(self) -> List<Answer> {
 // Takes in an answer. It may be about any two records, whether or not they were asked about. If
 // it's refused, the survey is left as it was.
 export fn Survey.answer(edit self, answer: Answer) fails Refusal {
+  claim never panics
+
   // **Contradictions are refused and traced,** and nothing else is refused but an id that's in use.
   claim fails == ((old self).standing().has(answer.id) or rule_out((old self).standing(), answer))
   claim if fails Refusal.id_in_use(id) { id == answer.id and @standing().has(id) }
@@ -186,6 +199,7 @@ export fn Survey.withdraw(edit self, id: AnswerId) -> Answer fails NoSuchAnswer 
 
 // Returns the answers that stand, in order of id.
 export fn Survey.answers(self) -> List<Answer> {
+  claim never panics
   claim every answer: Answer { result.has(answer) == (@standing().get(answer.id) == answer) }
   claim are_answers_in_order(result)
 
@@ -194,6 +208,7 @@ export fn Survey.answers(self) -> List<Answer> {
 
 // Says whether the answers settle two records, directly or by inference.
 export fn Survey.relation(self, a: RecordId, b: RecordId) -> Relation {
+  claim never panics
   claim (result is :same) == are_joined(@standing(), a, b)
   claim (result is :different) == are_apart(@standing(), a, b)
 
@@ -204,6 +219,8 @@ export fn Survey.relation(self, a: RecordId, b: RecordId) -> Relation {
 // Every link is "same", apart from exactly one "different" if the records are different places. The
 // chain from a record to itself is empty.
 export fn Survey.explain(self, from: RecordId, to: RecordId) -> List<Link>? {
+  claim never panics
+
   // **Every inference has a chain.**
   claim (result is none) == (@relation(from, to) is :unknown)
   claim if result is some(chain) { is_best_chain(@standing(), chain, from, to) }
@@ -214,6 +231,8 @@ export fn Survey.explain(self, from: RecordId, to: RecordId) -> List<Link>? {
 // Returns the records that are known to mean the same place as this one, including itself, in order
 // of id.
 export fn Survey.group(self, record: RecordId) -> List<RecordId> {
+  claim never panics
+
   // **Only answers merge.**
   claim every other: RecordId { result.has(other) == are_joined(@standing(), record, other) }
   claim are_records_in_order(result)
@@ -231,6 +250,7 @@ export fn Survey.group(self, record: RecordId) -> List<RecordId> {
 // Returns the groups of two or more records, in order of their lowest ids. Any other record is in a
 // group of its own.
 export fn Survey.groups(self) -> List<List<RecordId>> {
+  claim never panics
   claim every group in result { is_whole_group(@standing(), group) }
   claim every a: RecordId, b: RecordId {
     if a != b and are_joined(@standing(), a, b) {
@@ -248,6 +268,7 @@ export fn Survey.groups(self) -> List<List<RecordId>> {
 // Returns the groups that are known to be other places than this record's, in order of their lowest
 // ids.
 export fn Survey.different_from(self, record: RecordId) -> List<List<RecordId>> {
+  claim never panics
   claim every group in result { is_whole_group(@standing(), group) }
   claim every other: RecordId {
     are_apart(@standing(), record, other) == any group in result { group.has(other) }

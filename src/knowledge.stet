@@ -163,6 +163,7 @@ fn Knowledge.add_and_merge(edit self, answer: Answer) {
 pub fn Knowledge.remove(edit self, answer: Answer) {
   proved require @book.has(answer)
 
+  claim never panics
   claim is_added(@book.answers, answer, old @book.answers)
 
   if answer.reply is :same { return @remove_and_regroup(answer) }

@@ -1,0 +1,46 @@
+//! Stops calls by a limit on their memory, to show what the README says becomes of the survey.
+
+use stet_sameplace::stet::{self, ErrorKind, Limits};
+use stet_sameplace::{Answer, AnswerId, Question, RecordId, Refusal, Reply, Survey};
+
+const LAST: u64 = 10_000;
+
+fn said(id: u64, first: u64, reply: Reply, second: u64) -> Answer {
+    Answer { id: AnswerId(id), first: RecordId(first), second: RecordId(second), reply }
+}
+
+fn long_chain() -> Survey {
+    let mut survey = Survey::new().unwrap();
+    (0..LAST).for_each(|n| survey.answer(&said(n, n, Reply::Same, n + 1)).unwrap());
+    survey
+}
+
+#[test]
+fn a_refusal_with_a_long_chain_leaves_the_survey_open() {
+    let mut survey = long_chain();
+    let before = survey.answers().unwrap();
+    let error = survey.answer(&said(LAST, 0, Reply::Different, LAST)).unwrap_err();
+    let stet::Error::Failed(Refusal::Contradiction(chain)) = error else { panic!("{error}") };
+    assert!(chain.iter().map(|link| link.answer.0).eq(0..LAST));
+    assert!(survey.answers().unwrap() == before);
+}
+
+#[test]
+fn a_read_that_is_stopped_leaves_the_survey_open() {
+    let survey = long_chain();
+    let outcome = Limits::new().memory(50_000).run(|| survey.explain(RecordId(0), RecordId(LAST)));
+    let error = outcome.unwrap_err();
+    assert_eq!((error.kind, error.handles_closed), (ErrorKind::TooLarge, false));
+    assert_eq!(survey.answers().unwrap().len() as u64, LAST);
+}
+
+#[test]
+fn an_edit_that_is_stopped_closes_the_survey() {
+    // The pairs fit in the limit, so the call begins. What it keeps about them doesn't.
+    let pair = |n| Question { first: RecordId(n), second: RecordId(n + 1), score: 0 };
+    let pairs: Vec<Question> = (0..100_000).map(pair).collect();
+    let mut survey = Survey::new().unwrap();
+    let error = Limits::new().memory(4_000_000).run(|| survey.suggest(&pairs)).unwrap_err();
+    assert_eq!((error.kind, error.handles_closed), (ErrorKind::TooLarge, true));
+    assert_eq!(survey.answers().unwrap_err().kind, ErrorKind::HandleClosed);
+}
