@@ -7,6 +7,8 @@ must only panic explicitly
 must terminate
 must be proved
 
+part src/history
+
 import ./src/answers {
   Answer, AnswerId, Link, NoSuchAnswer, Pair, Question, RecordId, Refusal, Relation,
 }
@@ -18,6 +20,7 @@ import ./src/meaning {
   rule_out,
 }
 import ./src/questions { Questions }
+import ./src/searching
 
 // What's known about a survey's records, and what's left to ask.
 pub type Survey { knowledge: Knowledge, questions: Questions }
@@ -135,6 +138,7 @@ export fn Survey.answer(edit self, answer: Answer) fails Refusal {
 
   // **Contradictions are refused and traced,** and nothing else is refused but an id that's in use.
   claim fails == ((old self).standing().has(answer.id) or rule_out((old self).standing(), answer))
+  claim if (old self).standing().has(answer.id) { fails Refusal.id_in_use(_) }
   claim if fails Refusal.id_in_use(id) { id == answer.id and @standing().has(id) }
   claim if fails Refusal.contradiction(chain) {
     rule_out(@standing(), answer) and is_best_chain(@standing(), chain, answer.first, answer.second)

@@ -6,8 +6,8 @@ import ./chains { can_follow }
 import ./groups { Groups }
 import ./joining { follows_answers, is_supported }
 import ./meaning {
-  Answers, Chain, Path, are_apart, are_joined, explains, is_chain, is_evidence, is_lightest,
-  is_path, is_shortest, weight, with_digit,
+  Answers, Chain, Path, are_apart, are_joined, explains, is_best_chain, is_chain, is_evidence,
+  is_lightest, is_path, is_shortest, weight, with_digit,
 }
 
 // What stays the same during a search.
@@ -220,4 +220,36 @@ pub proof fn lightest_is_shortest(answers: Answers, chain: [Link], a: RecordId, 
   } by {
     shorter_is_lighter(other.links, chain)
   }
+}
+
+// Two chains that start at one record and weigh the same are the same chain.
+proof fn weight_decides(answers: Answers, one: [Link], other: [Link], a: RecordId, b: RecordId) {
+  require is_chain(answers, one, a, b), is_chain(answers, other, a, b), weight(one) == weight(other)
+  claim one == other
+  decreases one.size
+
+  if one.size > 0 {
+    prove other.size > 0 and one[0].answer == other[0].answer
+    prove one[0] == other[0]
+    weight_decides(answers, one[1..], other[1..], one[0].to, b)
+  }
+}
+
+// The best chain depends only on which answers stand, and not on their order in the map.
+pub proof fn best_chain_is_unique(
+  these: Answers,
+  those: Answers,
+  one: [Link],
+  other: [Link],
+  a: RecordId,
+  b: RecordId,
+) {
+  require these == those, are_joined(these, a, b) == are_joined(those, a, b)
+  require is_best_chain(these, one, a, b), is_best_chain(those, other, a, b)
+  claim one == other
+
+  prove explains(those, Chain { links: one }.links, a, b)
+  prove explains(these, Chain { links: other }.links, a, b)
+
+  weight_decides(these, one, other, a, b)
 }

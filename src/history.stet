@@ -1,0 +1,124 @@
+// Proves that nothing a survey says depends on its history. Two surveys with the same standing
+// answers and scores reply alike, whatever order those came in, and whatever was withdrawn along
+// the way. None of this is ever run.
+
+part of sameplace
+
+spec fn are_alike(one: Survey, other: Survey) -> Bool {
+  one.standing() == other.standing() and one.questions.scores == other.questions.scores
+}
+
+proof fn mean_the_same(one: Survey, other: Survey) {
+  spec (these, those) = (one.standing(), other.standing())
+
+  require are_alike(one, other)
+
+  claim every a: RecordId, b: RecordId { are_joined(these, a, b) == are_joined(those, a, b) }
+  claim every a: RecordId, b: RecordId { are_apart(these, a, b) == are_apart(those, a, b) }
+  claim every a: RecordId, b: RecordId { is_open(these, a, b) == is_open(those, a, b) }
+
+  prove every a: RecordId, b: RecordId {
+    if are_joined(these, a, b) { are_joined(those, a, b) }
+  } by {
+    joining.stay_joined(one.knowledge.groups, these, those, a, b)
+  }
+
+  prove every a: RecordId, b: RecordId {
+    if are_joined(those, a, b) { are_joined(these, a, b) }
+  } by {
+    joining.stay_joined(other.knowledge.groups, those, these, a, b)
+  }
+}
+
+pub proof fn relations_ignore_history(one: Survey, other: Survey, a: RecordId, b: RecordId) {
+  require are_alike(one, other)
+  claim one.relation(a, b) == other.relation(a, b)
+  claim one.explain(a, b) == other.explain(a, b)
+
+  mean_the_same(one, other)
+  if one.explain(a, b) is some(this) and other.explain(a, b) is some(that) {
+    searching.best_chain_is_unique(one.standing(), other.standing(), this, that, a, b)
+  }
+}
+
+pub proof fn questions_ignore_history(one: Survey, other: Survey) {
+  require are_alike(one, other)
+  claim one.next_question() == other.next_question()
+  claim one.open_questions() == other.open_questions()
+
+  mean_the_same(one, other)
+  same_members_sorted(one.open_questions(), other.open_questions(), (a, b) => is_asked_before(a, b))
+}
+
+pub proof fn answers_ignore_history(one: Survey, other: Survey) {
+  require are_alike(one, other)
+  claim one.answers() == other.answers()
+  claim one.doubts() == other.doubts()
+
+  mean_the_same(one, other)
+  same_members_sorted(one.answers(), other.answers(), (a, b) => a.id < b.id)
+  same_members_sorted(one.doubts(), other.doubts(), (a, b) => a.id < b.id)
+}
+
+pub proof fn groups_ignore_history(one: Survey, other: Survey, record: RecordId) {
+  require are_alike(one, other)
+  claim one.group(record) == other.group(record)
+  claim one.different_from(record) == other.different_from(record)
+
+  mean_the_same(one, other)
+  same_members_sorted(one.group(record), other.group(record), (a, b) => a < b)
+  same_records_same_groups(one.standing(), one.different_from(record), other.different_from(record))
+}
+
+pub proof fn merged_groups_ignore_history(one: Survey, other: Survey) {
+  require are_alike(one, other)
+  claim one.groups() == other.groups()
+
+  mean_the_same(one, other)
+  listed_are_merged(one)
+  listed_are_merged(other)
+  same_records_same_groups(one.standing(), one.groups(), other.groups())
+}
+
+proof fn listed_are_merged(survey: Survey) {
+  claim every a: RecordId {
+    if is_listed(survey.groups(), a) {
+      any b: RecordId { a != b and are_joined(survey.standing(), a, b) }
+    }
+  }
+
+  prove every group in survey.groups() {
+    group[0] != group[1] and group.has(group[0]) and group.has(group[1])
+  }
+}
+
+spec fn is_listed(groups: [List<RecordId>], record: RecordId) -> Bool {
+  any group in groups { group.has(record) }
+}
+
+spec fn are_whole_and_in_order(answers: Answers, groups: [List<RecordId>]) -> Bool {
+  are_groups_in_order(groups) and every group in groups { is_whole_group(answers, group) }
+}
+
+proof fn same_records_same_groups(
+  answers: Answers,
+  these: [List<RecordId>],
+  those: [List<RecordId>],
+) {
+  require are_whole_and_in_order(answers, these), are_whole_and_in_order(answers, those)
+  require every record: RecordId { is_listed(these, record) == is_listed(those, record) }
+  claim these == those
+
+  prove every this in these {
+    every that in those {
+      if this.has(that[0]) or that.has(this[0]) { this == that }
+    }
+  } by {
+    if this.has(that[0]) or that.has(this[0]) { same_members_sorted(this, that, (a, b) => a < b) }
+  }
+
+  prove every this in these { is_listed(these, this[0]) and those.has(this) }
+  prove every that in those { is_listed(those, that[0]) and these.has(that) }
+
+  same_members_sorted(these, those, (a, b) => a.size > 0 and b.size > 0 and a[0] < b[0])
+}
