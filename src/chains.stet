@@ -63,10 +63,13 @@ fn ways_to_goal(book: Book, groups: Groups, start: RecordId, goal: RecordId) -> 
     invariant search.leads_to_goal(links, met)
     invariant search.has_tried_all_but(met, frontier.items())
     invariant wait_in_order(met, frontier.items())
+
+    // Any chain through a waiting record will outweigh all that have been found.
     invariant every record: RecordId {
       every next in frontier.items() { weight_at(met, record) <= weight_at(met, next) * (1 << 64) }
     }
 
+    // Each pass meets a new record, or leaves fewer waiting.
     decreases (Size.max_items() - links.size, frontier.size)
 
     spec here = weight_at(met, at)
@@ -79,6 +82,8 @@ fn ways_to_goal(book: Book, groups: Groups, start: RecordId, goal: RecordId) -> 
       invariant search.has_tried_all_but(met, [at] + frontier.items())
       invariant wait_in_order(met, frontier.items())
       invariant every next in frontier.items() { here < weight_at(met, next) }
+
+      // The ids rise, so each chain that's found through this record is the heaviest so far.
       invariant every record: RecordId { weight_at(met, record) <= (here + 1) * (1 << 64) }
       invariant every record: RecordId {
         every later in index..answers.size {

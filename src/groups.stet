@@ -64,17 +64,7 @@ pub fn Groups.merged(self) -> List<List<RecordId>> {
   claim every group in result { group.size >= 2 }
   claim are_groups_in_order(result)
 
-  leaders = @followers.keys()
-  groups = @led_by(leaders)
-  prove every a: RecordId, b: RecordId {
-    if a != b and @are_together(a, b) {
-      any group in groups { group.has(a) }
-    }
-  } by {
-    prove @followers.has(@leader(a), a) or @followers.has(@leader(a), b)
-  }
-
-  groups
+  @led_by(@followers.keys())
 }
 
 // Returns the groups of these leaders, in order of their lowest ids.
@@ -95,8 +85,6 @@ pub fn Groups.led_by(self, leaders: [RecordId]) -> List<List<RecordId>> {
   claim are_groups_in_order(result)
 
   groups: List<Members> = leaders.map(leader => @members(leader))
-  prove every at, group in groups { group.has(leaders[at]) and @leader(group[0]) == leaders[at] }
-  prove groups.all_distinct(group => group[0])
   groups.sorted_by(group => group[0])
 }
 

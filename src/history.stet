@@ -117,6 +117,7 @@ proof fn same_records_same_groups(
     if this.has(that[0]) or that.has(this[0]) { same_members_sorted(this, that, (a, b) => a < b) }
   }
 
+  // So each list has the other's groups, and they can only be in one order.
   prove every this in these { is_listed(these, this[0]) and those.has(this) }
   prove every that in those { is_listed(those, that[0]) and these.has(that) }
 

@@ -54,7 +54,7 @@ pub spec fn Search.has_tried_all_but(self, met: Met, waiting: [RecordId]) -> Boo
   }
 }
 
-// The lightest record waits at the front, and none that's met from now on will be lighter.
+// The waiting records have all been met, and the lightest is at the front.
 pub spec fn wait_in_order(met: Met, waiting: [RecordId]) -> Bool {
   (every record in waiting { met.has(record) })
     and waiting.strictly_sorted((a, b) => weight_at(met, a) < weight_at(met, b))
@@ -182,10 +182,7 @@ proof fn no_chain_is_lighter(search: Search, met: Met, chain: [Link], from: Reco
 
   decreases chain.size
 
-  if chain.size > 0 {
-    no_chain_is_lighter(search, met, chain[1..], chain[0].to)
-    prove search.allows(chain[0])
-  }
+  if chain.size > 0 { no_chain_is_lighter(search, met, chain[1..], chain[0].to) }
 }
 
 pub proof fn found_is_lightest(search: Search, met: Met, chain: [Link]) {
@@ -228,11 +225,7 @@ proof fn weight_decides(answers: Answers, one: [Link], other: [Link], a: RecordI
   claim one == other
   decreases one.size
 
-  if one.size > 0 {
-    prove other.size > 0 and one[0].answer == other[0].answer
-    prove one[0] == other[0]
-    weight_decides(answers, one[1..], other[1..], one[0].to, b)
-  }
+  if one.size > 0 { weight_decides(answers, one[1..], other[1..], one[0].to, b) }
 }
 
 // The best chain depends only on which answers stand, and not on their order in the map.
