@@ -123,3 +123,17 @@ proof fn same_records_same_groups(
 
   same_members_sorted(these, those, (a, b) => a.size > 0 and b.size > 0 and a[0] < b[0])
 }
+
+// A survey can be rebuilt from its answers in any order, since none contradicts any of the others.
+pub proof fn saved_answers_never_contradict(saved: Survey, rebuilt: Survey, answer: Answer) {
+  require every id, given in rebuilt.standing() { saved.standing().get(id) == given }
+  require saved.standing().get(answer.id) == answer
+  claim not rule_out(rebuilt.standing(), answer)
+
+  joining.groups_are_exact(saved.knowledge.groups, saved.standing())
+  prove every a: RecordId, b: RecordId {
+    if are_joined(rebuilt.standing(), a, b) { are_joined(saved.standing(), a, b) }
+  } by {
+    joining.stay_joined(rebuilt.knowledge.groups, rebuilt.standing(), saved.standing(), a, b)
+  }
+}
