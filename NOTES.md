@@ -30,6 +30,9 @@
 - A later answer never replaces an earlier one. "Unsure" about a settled pair leaves it settled, and
   an "unsure" still stands after its pair is settled, so the pair isn't asked if it's unsettled again.
 - A refusal shows one shortest chain. If others remain after a withdrawal, the next try shows another.
-- A withdrawn answer's id can be used again.
+- Of equally short chains, the one whose last answer has the lowest id is shown. If that's a tie, the
+  answer before it decides, and so on.
+- A withdrawn answer's id can be used again. An answer whose id is in use is refused for that, even
+  if it's also a contradiction.
 - Questions with equal scores go in order of their record ids.
 - Only suggested pairs are asked. When none is left, other pairs may still be unknown.

@@ -82,30 +82,48 @@ involved, with their answers and pairs: withdrawing from a group of 100,000 reco
 
 ## What's proved
 
-These hold after any series of calls that return. [src/meaning.stet](src/meaning.stet) defines the
-terms, and the claims are in [sameplace.stet](sameplace.stet).
+These hold after any series of calls. [src/meaning.stet](src/meaning.stet) defines the terms, and the
+claims are in [sameplace.stet](sameplace.stet) and [src/history.stet](src/history.stet).
 
 - Two records are in one group exactly when a chain of standing "same" answers joins them. They're
   known to differ exactly when a standing "different" answer links their groups. Scores change
   neither.
+- `groups` lists exactly the groups of two or more records. `different_from` lists exactly those that
+  are known to differ from the record's, each one whole.
 - The next question is a suggested pair that the answers don't settle and that nobody was unsure of,
   and no such pair has a higher score. There's no next question only when no such pair is left.
   `open_questions` lists those pairs and no others.
-- An unsure answer changes no group and no known difference.
-- A withdrawal removes just that answer, so all of the above then holds of those that remain.
+- An unsure answer changes no group and no known difference. `doubts` lists exactly those whose pairs
+  are still unsettled.
 - An answer is refused exactly when the standing answers settle the opposite, or its id is in use. A
   refusal changes nothing, and no group holds two records that a standing answer says are different.
-- A chain, from `explain` or from a refusal, leads from the one record to the other by standing
-  answers. They're all "same", apart from exactly one "different" if the records differ.
+- Every settled pair has a chain, and so does every contradiction. It leads from the one record to
+  the other by standing answers. They're all "same", apart from exactly one "different" if the
+  records differ. No such chain is shorter.
+- A withdrawal removes just that answer, and leaves no trace. Two surveys with the same standing
+  answers and scores give the same result from every call that reads them, down to which of several
+  equally short chains is shown.
+- A new survey accepts all of another's standing answers, in any order.
+- No list repeats an item. Records and answers are in order of id, groups in order of their lowest
+  ids, and questions in order of score and then of ids.
+- Every call ends. `answer` can't panic, even as it looks for a chain, and nor can any call that only
+  reads.
+
+### Where the proofs stop
+
+- `suggest` and `withdraw` aren't proved never to panic. They use Stet's sorted map, which panics at
+  2^48 entries. Their own indexes and sums are proved safe.
+- The proofs don't cover running out of memory. If a `Limits::memory` that you set stops `suggest`,
+  `answer` or `withdraw`, **the survey may be closed, and all that it held lost.** The error's
+  `handles_closed` says so. So store each answer as you go. A call that only reads leaves it open.
+- They rely on the claims of Stet's own lists, maps and sorts.
 
 ## What's only tested
 
-- That the search for a chain always finds one, and that it's a shortest one. If it found none, the
-  call would end with an error, before it had changed anything.
-- `different_from`, the order of each list, that no list repeats an item, and that `groups` leaves
-  out the groups of one.
 - That nothing more could be inferred. The tests compare the library with a model that tries every
-  way of giving six records their places.
+  way of giving six records their places. Longer runs with 24 records compare it with a plain search,
+  and with a survey that never had the withdrawn answers.
 - How many questions the order saves, which depends on your scores, and how long calls take.
-- The Rust caller, and the passing of values to and from Rust. `sh test/hosts.sh` runs those tests,
-  and the example above.
+- The wording of errors, and the id that `NoSuchAnswer` reports.
+- The Rust caller, the passing of values to and from Rust, and what a stopped call does to a survey.
+  `sh test/hosts.sh` runs those tests, and the example above.
