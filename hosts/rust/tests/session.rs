@@ -3,13 +3,13 @@
 use std::io::Write;
 use std::process::{Command, Stdio};
 
-fn run(typed: &str) -> String {
+fn run(typed: impl AsRef<[u8]>) -> String {
     let mut child = Command::new(env!("CARGO_BIN_EXE_placenames"))
         .stdin(Stdio::piped())
         .stdout(Stdio::piped())
         .spawn()
         .unwrap();
-    child.stdin.take().unwrap().write_all(typed.as_bytes()).unwrap();
+    child.stdin.take().unwrap().write_all(typed.as_ref()).unwrap();
     let output = child.wait_with_output().unwrap();
     assert!(output.status.success());
     String::from_utf8(output.stdout).unwrap()
@@ -37,4 +37,12 @@ fn bad_input_changes_nothing() {
         assert!(printed.contains(message), "{message}");
     }
     assert!(!printed.contains("Noted") && printed.ends_with("Pairs still open: 16\n"));
+}
+
+#[test]
+fn half_of_an_accented_letter_loses_no_answers() {
+    // This is what's left of "ó" after a backspace, on a terminal that erases one byte at a time.
+    let printed = run(b"s\n\xc3s\ns\n");
+    assert!(printed.contains("Noted as answer 2.") && !printed.contains("Noted as answer 3."));
+    assert!(printed.contains("\n  #2 Ballybeg (1838 map), #3 Ballibegg (1659 census)\n"));
 }
