@@ -46,3 +46,38 @@ fn half_of_an_accented_letter_loses_no_answers() {
     assert!(printed.contains("Noted as answer 2.") && !printed.contains("Noted as answer 3."));
     assert!(printed.contains("\n  #2 Ballybeg (1838 map), #3 Ballibegg (1659 census)\n"));
 }
+
+/// Draws a line of commands' words, numbers and any bytes at all.
+fn draw_line(state: &mut u64) -> Vec<u8> {
+    let words = "s d u same why withdraw groups 0 1 2 9 10 #3 -1 18446744073709551616 Mór";
+    let words: Vec<&str> = words.split(' ').collect();
+    let mut below = |limit: usize| {
+        *state = state.wrapping_mul(6364136223846793005).wrapping_add(1442695040888963407);
+        (*state >> 33) as usize % limit
+    };
+
+    let mut line = Vec::new();
+    for _ in 0..below(5) {
+        match below(4) {
+            0 => line.push(below(256) as u8),
+            _ => line.extend(format!("{} ", words[below(words.len())]).bytes()),
+        }
+    }
+    line.push(b'\n');
+    line
+}
+
+#[test]
+fn only_quit_ends_a_session_early() {
+    for seed in 0..100 {
+        let mut state = seed;
+        let typed: Vec<u8> = (0..100).flat_map(|_| draw_line(&mut state)).collect();
+        let printed = run(&typed);
+
+        // There's a prompt at the start and one after each line, and then the groups.
+        let is_prompt = |line: &&str| line.starts_with("One place?") || line.ends_with("to ask.");
+        let lines_typed = typed.iter().filter(|&&byte| byte == b'\n').count();
+        assert_eq!(printed.lines().filter(is_prompt).count(), 1 + lines_typed, "seed {seed}");
+        assert!(printed.lines().last().unwrap().starts_with("Pairs still open"), "seed {seed}");
+    }
+}
