@@ -3,7 +3,8 @@
 mod records;
 
 use records::describe;
-use std::{error::Error, io};
+use std::error::Error;
+use std::io::{self, BufRead};
 use stet_sameplace::{stet, Answer, AnswerId, Link, RecordId, Refusal, Relation, Reply, Survey};
 
 type Result<T> = std::result::Result<T, Box<dyn Error>>;
@@ -19,8 +20,9 @@ fn main() -> Result<()> {
     println!("{} pairs look alike.\n{HELP}", pairs.len());
 
     session.ask()?;
-    for line in io::stdin().lines() {
-        let line = line?;
+    for bytes in io::stdin().lock().split(b'\n') {
+        // A line that isn't UTF-8 is one more typing mistake, and mustn't end the session.
+        let line = String::from_utf8_lossy(&bytes?).into_owned();
         let words: Vec<&str> = line.split_whitespace().collect();
         if words == ["quit"] {
             break;
