@@ -106,13 +106,10 @@ claims are in [sameplace.stet](sameplace.stet) and [src/history.stet](src/histor
 - A new survey accepts all of another's standing answers, in any order.
 - No list repeats an item. Records and answers are in order of id, groups in order of their lowest
   ids, and questions in order of score and then of ids.
-- Every call ends. `answer` can't panic, even as it looks for a chain, and nor can any call that only
-  reads.
+- Every call ends, and none can panic.
 
 ### Where the proofs stop
 
-- `suggest` and `withdraw` aren't proved never to panic. They use Stet's sorted map, which panics at
-  2^48 entries. Their own indexes and sums are proved safe.
 - The proofs don't cover running out of memory. If a `Limits::memory` that you set stops `suggest`,
   `answer` or `withdraw`, **the survey may be closed, and all that it held lost.** The error's
   `handles_closed` says so. So store each answer as you go. A call that only reads leaves it open.

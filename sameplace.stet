@@ -1,8 +1,7 @@
 // Works out which name records mean one place, from a researcher's answers.
 
 // A panic partway through an edit would cost the caller its survey. So each call claims that it has
-// none, apart from `suggest` and `withdraw`. Those reach `SortedMap.put`, which panics at 2^48
-// entries, and the prover can't rule that out even from a limit on the map's size.
+// none. `must not panic` would refuse `SortedMap.put`, even where a claim proves that it's safe.
 must only panic explicitly
 must terminate
 must be proved
@@ -41,6 +40,8 @@ export fn Survey.new() -> Survey {
 // Adds pairs that may be worth asking about. A pair that was suggested before, in either order,
 // takes the new score. Scores only decide the order of the questions.
 export fn Survey.suggest(edit self, questions: [Question]) {
+  claim never panics
+
   // **Only answers merge.**
   claim identical(@knowledge, old @knowledge)
 
@@ -169,6 +170,8 @@ export fn Survey.answer(edit self, answer: Answer) fails Refusal {
 
 // Takes back an answer, and returns it. The survey is then as if that answer had never been given.
 export fn Survey.withdraw(edit self, id: AnswerId) -> Answer fails NoSuchAnswer {
+  claim never panics
+
   // **Withdrawing is exact.** Only this answer goes, and the other claims depend on those that
   // stand.
   claim fails == not (old self).standing().has(id)

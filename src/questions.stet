@@ -45,6 +45,27 @@ spec fn holds_suggestions(queue: SortedMap<Rank, ()>, scores: Map<Pair, Int>) ->
   }
 }
 
+// The queue is never full, since a Map holds fewer than 2^32 entries.
+proof fn queue_is_bounded(queue: SortedMap<Rank, ()>, scores: Map<Pair, Int>) {
+  require queue.is_valid(), holds_suggestions(queue, scores)
+  claim queue.size <= scores.size
+
+  queue.is_ascending_when_valid()
+  prove every entry in queue.entries() { queue.has(entry.key) }
+  pigeonhole(queue.entries(), entry => entry.key.pair, scores.keys())
+}
+
+// `put` panics if the map is full. The prover rules that out from a plain `require`, but not from a
+// `prove` or a `proved require`.
+fn enqueue(edit queue: SortedMap<Rank, ()>, rank: Rank) {
+  require queue.size < 1 << 48
+  proved require queue.is_valid()
+
+  claim never panics
+
+  _ = queue.put(rank, ())
+}
+
 pub spec fn Questions.is_queued(self, pair: Pair) -> Bool {
   @scores.get(pair) is some(score) and @queue.has(rank_of(pair, score))
 }
@@ -121,6 +142,7 @@ pub fn Questions.add(edit self, question: Question) {
     @is_queued(pair) == (pair == added or (old self).is_queued(pair))
   }
 
+  proof queue_is_bounded(@queue, @scores)
   pair = Pair(question.first, question.second)
   if @scores.put(pair, question.score) is some(earlier) {
     _ = @queue.remove(rank_of(pair, earlier))
@@ -128,7 +150,7 @@ pub fn Questions.add(edit self, question: Question) {
 
   @mentions.add(pair.low, pair)
   @mentions.add(pair.high, pair)
-  _ = @queue.put(rank_of(pair, question.score), ())
+  enqueue(edit @queue, rank_of(pair, question.score))
 }
 
 // Queues every pair that has one of these records and is open.
@@ -168,7 +190,8 @@ fn Questions.reopen_one(edit self, record: RecordId, knowledge: Knowledge) {
         == ((old self).is_queued(each) or (knowledge.is_open(each) and pairs[..at].has(each)))
     }
 
-    if knowledge.is_open(pair) { _ = @queue.put(rank_of(pair, @scores[pair]), ()) }
+    proof queue_is_bounded(@queue, @scores)
+    if knowledge.is_open(pair) { enqueue(edit @queue, rank_of(pair, @scores[pair])) }
   }
 }
 
