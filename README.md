@@ -121,6 +121,6 @@ claims are in [sameplace.stet](sameplace.stet) and [src/history.stet](src/histor
   way of giving six records their places. Longer runs with 24 records compare it with a plain search,
   and with a survey that never had the withdrawn answers.
 - How many questions the order saves, which depends on your scores, and how long calls take.
-- The wording of errors, and the id that `NoSuchAnswer` reports.
+- The wording of errors.
 - The Rust caller, the passing of values to and from Rust, and what a stopped call does to a survey.
   `sh test/hosts.sh` runs those tests, and the example above.

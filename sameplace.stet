@@ -175,6 +175,7 @@ export fn Survey.withdraw(edit self, id: AnswerId) -> Answer fails NoSuchAnswer 
   // **Withdrawing is exact.** Only this answer goes, and the other claims depend on those that
   // stand.
   claim fails == not (old self).standing().has(id)
+  claim if fails NoSuchAnswer { id: missing } { missing == id }
   claim if fails {
     identical(self, old self)
   } else {
