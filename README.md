@@ -83,11 +83,14 @@ involved, with their answers and pairs: withdrawing from a group of 100,000 reco
 ## What's proved
 
 These hold after any series of calls. [src/meaning.stet](src/meaning.stet) defines the terms, and the
-claims are in [sameplace.stet](sameplace.stet) and [src/history.stet](src/history.stet).
+claims are in [sameplace.stet](sameplace.stet), [src/history.stet](src/history.stet) and
+[src/worlds.stet](src/worlds.stet).
 
 - Two records are in one group exactly when a chain of standing "same" answers joins them. They're
   known to differ exactly when a standing "different" answer links their groups. Scores change
   neither.
+- If the answers are true, so is every inference. And nothing more could be inferred: an unknown pair
+  could be one place or two, with every answer still true.
 - `groups` lists exactly the groups of two or more records. `different_from` lists exactly those that
   are known to differ from the record's, each one whole.
 - The next question is a suggested pair that the answers don't settle and that nobody was unsure of,
@@ -117,10 +120,11 @@ claims are in [sameplace.stet](sameplace.stet) and [src/history.stet](src/histor
 
 ## What's only tested
 
-- That nothing more could be inferred. The tests compare the library with a model that tries every
-  way of giving six records their places. Longer runs with 24 records compare it with a plain search,
-  and with a survey that never had the withdrawn answers.
 - How many questions the order saves, which depends on your scores, and how long calls take.
 - The wording of errors.
 - The Rust caller, the passing of values to and from Rust, and what a stopped call does to a survey.
   `sh test/hosts.sh` runs those tests, and the example above.
+
+The tests also compare the library with a model that tries every way of giving six records their
+places. Longer runs with 24 records compare it with a plain search, and with a survey that never had
+the withdrawn answers.

@@ -6,7 +6,7 @@ must only panic explicitly
 must terminate
 must be proved
 
-part src/history
+part src/history, src/worlds
 
 import ./src/answers {
   Answer, AnswerId, Link, NoSuchAnswer, Pair, Question, RecordId, Refusal, Relation,
@@ -14,9 +14,9 @@ import ./src/answers {
 import ./src/joining
 import ./src/knowledge { Knowledge }
 import ./src/meaning {
-  Answers, are_answers_in_order, are_apart, are_groups_in_order, are_joined, are_questions_in_order,
-  are_records_in_order, is_about, is_added, is_asked_before, is_best_chain, is_open, is_whole_group,
-  rule_out,
+  Answers, Path, are_answers_in_order, are_apart, are_groups_in_order, are_joined,
+  are_questions_in_order, are_records_in_order, is_about, is_added, is_asked_before, is_best_chain,
+  is_open, is_path, is_whole_group, rule_out,
 }
 import ./src/questions { Questions }
 import ./src/searching

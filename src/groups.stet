@@ -30,6 +30,9 @@ pub fn Groups.new() -> Groups {
 
 pub fn Groups.leader(self, record: RecordId) -> RecordId { @leaders.get(record) else record }
 
+// The leader of each record that doesn't lead its own group.
+pub spec fn Groups.leader_map(self) -> SpecMap<RecordId, RecordId> { SpecMap.of(@leaders) }
+
 pub fn Groups.are_together(self, a: RecordId, b: RecordId) -> Bool { @leader(a) == @leader(b) }
 
 // Returns a key that's shared by every pair of records from the same two groups.
