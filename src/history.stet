@@ -117,10 +117,11 @@ proof fn same_records_same_groups(
     if this.has(that[0]) or that.has(this[0]) { same_members_sorted(this, that, (a, b) => a < b) }
   }
 
-  // So each list has the other's groups, and they can only be in one order.
+  // So each of these groups is one of those.
   prove every this in these { is_listed(these, this[0]) and those.has(this) }
-  prove every that in those { is_listed(those, that[0]) and these.has(that) }
+  prove every that in those { is_listed(those, that[0]) and these.has(that) }  // And the reverse.
 
+  // They can only be in one order.
   same_members_sorted(these, those, (a, b) => a.size > 0 and b.size > 0 and a[0] < b[0])
 }
 

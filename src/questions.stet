@@ -50,8 +50,6 @@ proof fn queue_is_bounded(queue: SortedMap<Rank, ()>, scores: Map<Pair, Int>) {
   require queue.is_valid(), holds_suggestions(queue, scores)
   claim queue.size <= scores.size
 
-  queue.is_ascending_when_valid()
-  prove every entry in queue.entries() { queue.has(entry.key) }
   pigeonhole(queue.entries(), entry => entry.key.pair, scores.keys())
 }
 
