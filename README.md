@@ -71,8 +71,10 @@ fn main() -> Result<(), Box<dyn std::error::Error>> {
 | `doubts()` | The unsure answers that nothing has settled since |
 | `answers()` | The answers that stand |
 
-The library saves nothing. To carry on later, store `answers()` and your pairs, and give them to a
-new survey in any order.
+The library saves nothing. To carry on later, store `answers()` and the latest score of each pair,
+and give them to a new survey in any order. Or store each answer once it's accepted, and **delete it
+when it's withdrawn.** Otherwise the new survey would take the withdrawn answer, and might refuse its
+correction.
 
 The likeliest pairs are asked first, since groups that grow early let one answer settle many pairs.
 In a simulated survey of 300,000 records and 1.35 million noisily scored pairs, that took 277,088
@@ -113,9 +115,12 @@ claims are in [sameplace.stet](sameplace.stet), [src/history.stet](src/history.s
 
 ### Where the proofs stop
 
-- The proofs don't cover running out of memory. If a `Limits::memory` that you set stops `suggest`,
+- The proofs don't cover running out of memory or time. If `Limits` that you set stop `suggest`,
   `answer` or `withdraw`, **the survey may be closed, and all that it held lost.** The error's
-  `handles_closed` says so. So store each answer as you go. A call that only reads leaves it open.
+  `handles_closed` says so. So keep your stored answers up to date as you go. A call that only reads
+  leaves it open.
+- If a refusal's chain doesn't fit in your memory limit, `answer` gives `AnswerLost` in its place. The
+  answer was still refused.
 - They rely on the claims of Stet's own lists, maps and sorts.
 
 ## What's only tested

@@ -26,6 +26,17 @@ fn a_refusal_with_a_long_chain_leaves_the_survey_open() {
 }
 
 #[test]
+fn an_answer_is_still_refused_if_its_chain_is_too_large_to_return() {
+    let mut survey = long_chain();
+    let before = survey.answers().unwrap();
+    let contradiction = said(LAST, 0, Reply::Different, LAST);
+    let error = Limits::new().memory(1_000).run(|| survey.answer(&contradiction)).unwrap_err();
+    let stet::Error::Call(error) = error else { panic!("{error}") };
+    assert_eq!((error.kind, error.handles_closed), (ErrorKind::AnswerLost, false));
+    assert!(survey.answers().unwrap() == before);
+}
+
+#[test]
 fn a_read_that_is_stopped_leaves_the_survey_open() {
     let survey = long_chain();
     let outcome = Limits::new().memory(50_000).run(|| survey.explain(RecordId(0), RecordId(LAST)));
