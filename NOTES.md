@@ -6,7 +6,17 @@
   that nothing is ever inferred from answers that can't all be true. The researcher withdraws a wrong
   one and answers again. A survey that wants to leave a dispute open has to keep the refused answer.
 - **Is a pair asked again after "unsure"?** Here it isn't, until that answer is withdrawn. Other
-  pairs from the same two groups are still asked, since the answer implies nothing about them.
+  pairs from the same two groups are still asked, since the answer implies nothing about them. So a
+  researcher who can't tell two groups of ten apart may be asked about them 100 times. Such pairs
+  could go to the back of the queue instead.
+- **Should anything but the score decide the order?** Here nothing does, so scores have to say how
+  likely a pair is to be one place. Spelling alone is a poor guide where places share a name. If 20
+  places of one name are each in 4 sources, and a source's own spellings score highest, it takes 820
+  questions where 250 would do. The library could instead learn from the answers, or weigh the sizes
+  of the groups, but its order would be harder to predict.
+- **Should a survey outlive an edit that the caller's limits stop?** Here it may not, and the caller
+  builds it again from stored answers. Editing a copy would keep it, but every answer would then take
+  time in proportion to the whole survey.
 
 ## Rules that must always hold
 1. **Only answers merge.** Two records are in one group exactly when a chain of "same" answers joins

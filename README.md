@@ -78,9 +78,13 @@ correction.
 
 The likeliest pairs are asked first, since groups that grow early let one answer settle many pairs.
 In a simulated survey of 300,000 records and 1.35 million noisily scored pairs, that took 277,088
-questions, where the fewest possible is 270,000. Loading the pairs and taking all of the answers took
-about 3 seconds, and the whole test about 550 MB. A withdrawal or a chain only looks at the groups
-involved, with their answers and pairs: withdrawing from a group of 100,000 records took 50 ms.
+questions, where the fewest possible is 270,000. Random scores took 408,847. Spelling is a poor score
+where many places share a name, so use whatever else you know, such as the parish.
+
+Loading those pairs and taking all of the answers took about 3 seconds, and the whole test about
+550 MB. A withdrawal or a chain only looks at the groups involved, with their answers and pairs.
+Withdrawing from a chain of 100,000 records took 50 ms, and from a group of 1,000 with every pair
+suggested, about 35 ms.
 
 ## What's proved
 
