@@ -125,7 +125,7 @@ claims are in [sameplace.stet](sameplace.stet), [src/history.stet](src/history.s
   leaves it open.
 - If a refusal's chain doesn't fit in your memory limit, `answer` gives `AnswerLost` in its place. The
   answer was still refused.
-- They rely on the claims of Stet's own lists, maps and sorts.
+- The proofs rely on the claims of Stet's own lists, maps and sorts.
 
 ## What's only tested
 
