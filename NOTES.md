@@ -1,22 +1,7 @@
 # Notes
 
 ## Open questions about the spec
-- **Should an answer that contradicts earlier ones be kept?** The spec only says that contradictions
-  are traced to their sources. Here it's refused, with the chain of answers that it contradicts, so
-  that nothing is ever inferred from answers that can't all be true. The researcher withdraws a wrong
-  one and answers again. A survey that wants to leave a dispute open has to keep the refused answer.
-- **Is a pair asked again after "unsure"?** Here it isn't, until that answer is withdrawn. Other
-  pairs from the same two groups are still asked, since the answer implies nothing about them. So a
-  researcher who can't tell two groups of ten apart may be asked about them 100 times. Such pairs
-  could go to the back of the queue instead.
-- **Should anything but the score decide the order?** Here nothing does, so scores have to say how
-  likely a pair is to be one place. Spelling alone is a poor guide where places share a name. If 20
-  places of one name are each in 4 sources, and a source's own spellings score highest, it takes 820
-  questions where 250 would do. The library could instead learn from the answers, or weigh the sizes
-  of the groups, but its order would be harder to predict.
-- **Should a survey outlive an edit that the caller's limits stop?** Here it may not, and the caller
-  builds it again from stored answers. Editing a copy would keep it, but every answer would then take
-  time in proportion to the whole survey.
+None.
 
 ## Rules that must always hold
 1. **Only answers merge.** Two records are in one group exactly when a chain of "same" answers joins
@@ -29,8 +14,25 @@
    earlier ones is refused and changes nothing, and I'm shown which ones.
 6. **Every inference has a chain** that leads from one record to the other, by answers that still
    stand.
+7. **I'm asked about two groups that I was unsure of only when no other question is left.**
+8. **Putting a pair off changes only when it's asked.** No open pair is lost, and no group or known
+   difference changes.
+9. **The order depends only on the scores and the answers that stand,** however they came about.
 
 ## Other rules
+- An open pair is put off while a standing "unsure" answer has one record in each of its two groups,
+  as they are now. That answer needn't be about a suggested pair. Doubt doesn't pass through a third
+  group, and several "unsure" answers count the same as one.
+- Put-off pairs come after all other open pairs, whatever their scores, which are reported unchanged.
+  Within each part, higher scores go first, and then lower record ids.
+- Apart from putting off, only the score and the ids decide the order. Scores are the caller's job.
+- `doubts_between` gives the "unsure" answers between two records' groups, in order of id and as they
+  were given. It's empty for a settled pair.
+- When the small caller asks a put-off pair, it says so, and gives the numbers of those answers.
+- The very pair that someone was unsure of isn't asked again until that answer is withdrawn.
+- An answer that contradicts earlier ones is refused, and nothing is inferred from it.
+- An edit that the caller's limits stop may close the survey. The caller builds it again from stored
+  answers.
 - Any id is a record, in a group of its own until an answer says otherwise. The library can't tell a
   mistyped id from a real one, so the caller checks that.
 - A record is the same as itself. That pair is never asked, and "different" about it is refused with
@@ -44,5 +46,4 @@
   answer before it decides, and so on.
 - A withdrawn answer's id can be used again. An answer whose id is in use is refused for that, even
   if it's also a contradiction.
-- Questions with equal scores go in order of their record ids.
 - Only suggested pairs are asked. When none is left, other pairs may still be unknown.
