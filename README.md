@@ -69,6 +69,7 @@ fn main() -> Result<(), Box<dyn std::error::Error>> {
 | `different_from(record)` | The groups that are known to be other places |
 | `open_questions()` | Every open pair, best first. One answer may settle several, so ask by `next_question` |
 | `doubts()` | The unsure answers that nothing has settled since |
+| `doubts_between(a, b)` | Those of them that have one record in a's group and the other in b's |
 | `answers()` | The answers that stand |
 
 The library saves nothing. To carry on later, store `answers()` and the latest score of each pair,

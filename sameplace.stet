@@ -16,7 +16,7 @@ import ./src/knowledge { Knowledge }
 import ./src/meaning {
   Answers, Path, are_answers_in_order, are_apart, are_groups_in_order, are_joined,
   are_questions_in_order, are_records_in_order, is_about, is_added, is_asked_before, is_best_chain,
-  is_open, is_path, is_whole_group, rule_out,
+  is_between, is_open, is_path, is_whole_group, rule_out,
 }
 import ./src/questions { Questions }
 import ./src/searching
@@ -130,6 +130,21 @@ export fn Survey.doubts(self) -> List<Answer> {
   claim are_answers_in_order(result)
 
   @knowledge.doubts()
+}
+
+// Returns those of `doubts` that have one record in a's group and the other in b's, in order of id.
+// There are none if a and b are settled.
+export fn Survey.doubts_between(self, a: RecordId, b: RecordId) -> List<Answer> {
+  claim never panics
+
+  claim every answer: Answer {
+    result.has(answer) == (@doubts().has(answer) and is_between(@standing(), answer, a, b))
+  }
+
+  claim are_answers_in_order(result)
+  claim if @relation(a, b) is not :unknown { result.is_empty() }
+
+  @knowledge.doubts_between(a, b)
 }
 
 // Takes in an answer. It may be about any two records, whether or not they were asked about. If

@@ -60,6 +60,14 @@ pub proof fn answers_ignore_history(one: Survey, other: Survey) {
   same_members_sorted(one.doubts(), other.doubts(), (a, b) => a.id < b.id)
 }
 
+pub proof fn doubts_between_ignore_history(one: Survey, other: Survey, a: RecordId, b: RecordId) {
+  require are_alike(one, other)
+  claim one.doubts_between(a, b) == other.doubts_between(a, b)
+
+  mean_the_same(one, other)
+  same_members_sorted(one.doubts_between(a, b), other.doubts_between(a, b), (x, y) => x.id < y.id)
+}
+
 pub proof fn groups_ignore_history(one: Survey, other: Survey, record: RecordId) {
   require are_alike(one, other)
   claim one.group(record) == other.group(record)

@@ -1,26 +1,22 @@
 // Keeps the answers together with what follows from them.
 
-import ./answers { Answer, Link, Pair, RecordId, Refusal, Relation, Reply }
+import ./answers { Answer, AnswerId, Link, Pair, RecordId, Refusal, Relation, Reply }
 import ./book { Book }
 import ./chains
-import ./differences { Differences, are_filed, belongs_under, file, unfile }
+import ./filing { Filing, Heading, are_filed, belongs_under, file, heading_for, unfile }
 import ./groups { Groups }
 import ./index { Index }
 import ./joining { follows_answers, is_supported, keeps_apart }
 import ./meaning {
-  are_apart, are_groups_in_order, are_joined, is_added, is_best_chain, is_open, is_whole_group,
-  rule_out,
+  are_answers_in_order, are_apart, are_groups_in_order, are_joined, is_added, is_best_chain,
+  is_between, is_open, is_whole_group, rule_out,
 }
 
-pub type Knowledge {
-  pub readonly book: Book,
-  pub readonly groups: Groups,
-  differences: Differences,
-}
+pub type Knowledge { pub readonly book: Book, pub readonly groups: Groups, filed: Filing }
   claim follows_answers(@groups, @book.answers)
   claim is_supported(@groups, @book.answers)
   claim keeps_apart(@groups, @book.answers)
-  claim are_filed(@differences, @book, @groups)
+  claim are_filed(@filed, @book, @groups)
 
 pub fn Knowledge.new() -> Knowledge {
   claim result.book.answers.is_empty()
@@ -30,7 +26,7 @@ pub fn Knowledge.new() -> Knowledge {
     joining.joined_to_itself(book.answers, record)
   }
 
-  Knowledge { book, groups: Groups.new(), differences: Index.new() }
+  Knowledge { book, groups: Groups.new(), filed: Index.new() }
 }
 
 pub fn Knowledge.relation(self, a: RecordId, b: RecordId) -> Relation {
@@ -40,7 +36,7 @@ pub fn Knowledge.relation(self, a: RecordId, b: RecordId) -> Relation {
   proof joining.groups_are_exact(@groups, @book.answers)
 
   if @groups.are_together(a, b) { return :same }
-  if @differences.count(@groups.leaders_of(a, b)) > 0 { :different } else { :unknown }
+  if @filed.count(heading_for(@groups, a, :different, b)) > 0 { :different } else { :unknown }
 }
 
 // Says whether two records are still worth asking about.
@@ -55,6 +51,24 @@ pub fn Knowledge.doubts(self) -> List<Answer> {
   @book.all().filter(
     answer => answer.reply is :unsure and @relation(answer.first, answer.second) is :unknown
   )
+}
+
+// Returns those of the doubts that have a record in each of two records' groups, in order of id.
+pub fn Knowledge.doubts_between(self, a: RecordId, b: RecordId) -> List<Answer> {
+  claim every answer: Answer {
+    result.has(answer)
+      == (@book.has(answer)
+        and answer.reply is :unsure
+        and @relation(answer.first, answer.second) is :unknown
+        and is_between(@book.answers, answer, a, b))
+  }
+
+  claim are_answers_in_order(result)
+
+  proof joining.groups_are_exact(@groups, @book.answers)
+
+  if @relation(a, b) is not :unknown { return [] }
+  @filed.values(heading_for(@groups, a, :unsure, b)).sorted().map(id => @book.answers[id])
 }
 
 // Returns the chain of answers that settles two records, if there is one.
@@ -83,7 +97,8 @@ pub fn Knowledge.different_from(self, record: RecordId) -> List<List<RecordId>> 
   for at, answer in answers {
     invariant every leader: RecordId {
       leaders.has(leader) == any done in answers[..at] {
-        belongs_under(done, Pair(@groups.leader(record), leader), @groups)
+        done.reply is :different
+          and @groups.leaders_of(done.first, done.second) == Pair(@groups.leader(record), leader)
       }
     }
 
@@ -123,7 +138,9 @@ pub fn Knowledge.add(edit self, answer: Answer) {
   }
 
   claim if answer.reply is :unsure {
-    identical(@groups, old @groups) and identical(@differences, old @differences)
+    identical(@groups, old @groups) and every heading: Heading, id: AnswerId {
+      if heading.reply is :different { @filed.has(heading, id) == (old @filed).has(heading, id) }
+    }
   }
 
   known = @relation(answer.first, answer.second)
@@ -136,15 +153,13 @@ pub fn Knowledge.add(edit self, answer: Answer) {
 
   @book.add(answer)
   proof joining.adding_keeps_support(@groups, old @book.answers, answer, @book.answers)
-  if answer.reply is :different {
-    file(edit @differences, [answer], @groups, proof_only(@book))
-  }
+  file(edit @filed, [answer], @groups, proof_only(@book))
 }
 
 fn Knowledge.add_and_merge(edit self, answer: Answer) {
   proved require answer.reply is :same and not @book.answers.has(answer.id)
   proved require every _, other in @book.answers {
-    not belongs_under(other, @groups.leaders_of(answer.first, answer.second), @groups)
+    not belongs_under(other, heading_for(@groups, answer.first, :different, answer.second), @groups)
   }
 
   claim is_added(old @book.answers, answer, @book.answers)
@@ -153,11 +168,11 @@ fn Knowledge.add_and_merge(edit self, answer: Answer) {
   proof joining.adding_keeps_support(@groups, old @book.answers, answer, @book.answers)
   (moving, staying) = @groups.smaller_first(answer.first, answer.second)
   affected = @book.about(@groups.members(moving))
-  unfile(edit @differences, affected, @groups, proof_only(@book))
+  unfile(edit @filed, affected, @groups, proof_only(@book))
   @groups.merge(moving, staying)
   prove @book.has(answer)
   proof joining.merge_is_supported(old @groups, @groups, @book.answers, moving, staying)
-  file(edit @differences, affected, @groups, proof_only(@book))
+  file(edit @filed, affected, @groups, proof_only(@book))
 }
 
 pub fn Knowledge.remove(edit self, answer: Answer) {
@@ -168,7 +183,7 @@ pub fn Knowledge.remove(edit self, answer: Answer) {
 
   if answer.reply is :same { return @remove_and_regroup(answer) }
 
-  unfile(edit @differences, [answer], @groups, proof_only(@book))
+  unfile(edit @filed, [answer], @groups, proof_only(@book))
   @book.remove(answer)
   proof joining.removing_keeps_support(@groups, @groups, old @book.answers, answer, @book.answers)
 }
@@ -183,7 +198,7 @@ fn Knowledge.remove_and_regroup(edit self, answer: Answer) {
   @book.remove(answer)
   members = @groups.members(answer.first)
   affected = @book.about(members)
-  unfile(edit @differences, affected, @groups, proof_only(@book))
+  unfile(edit @filed, affected, @groups, proof_only(@book))
   @groups.dissolve(answer.first)
   proof joining.removing_keeps_support(
     old @groups,
@@ -210,7 +225,7 @@ fn Knowledge.remove_and_regroup(edit self, answer: Answer) {
     if @groups.are_together(a, b) { (old @groups).are_together(a, b) }
   }
 
-  file(edit @differences, affected, @groups, proof_only(@book))
+  file(edit @filed, affected, @groups, proof_only(@book))
 }
 
 // Merges groups by the "same" answers among these.

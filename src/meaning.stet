@@ -37,12 +37,16 @@ pub spec fn is_whole_group(answers: Answers, group: [RecordId]) -> Bool {
   }
 }
 
+// The answer has one record that's joined to a, and another that's joined to b.
+pub spec fn is_between(answers: Answers, answer: Answer, a: RecordId, b: RecordId) -> Bool {
+  (are_joined(answers, a, answer.first) and are_joined(answers, b, answer.second))
+    or (are_joined(answers, a, answer.second) and are_joined(answers, b, answer.first))
+}
+
 // A record that's joined to a was said to be different from one that's joined to b.
 pub spec fn are_apart(answers: Answers, a: RecordId, b: RecordId) -> Bool {
   any _, answer in answers {
-    answer.reply is :different
-      and ((are_joined(answers, a, answer.first) and are_joined(answers, b, answer.second))
-        or (are_joined(answers, a, answer.second) and are_joined(answers, b, answer.first)))
+    answer.reply is :different and is_between(answers, answer, a, b)
   }
 }
 

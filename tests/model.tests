@@ -70,6 +70,17 @@ fn is_about(answer: Answer, a: RecordId, b: RecordId) -> Bool {
   [answer.first, answer.second].sorted() == [a, b].sorted()
 }
 
+// Returns the unsure answers that have one record in each of two groups that aren't settled.
+fn Model.doubts_between(self, worlds: [World], a: RecordId, b: RecordId) -> List<Answer> {
+  if relation_in(worlds, a, b) is not :unknown { return [] }
+  @answers.filter(
+    answer => answer.reply is :unsure
+      and [a, b].all(
+        end => [answer.first, answer.second].any(each => relation_in(worlds, end, each) is :same)
+      )
+  )
+}
+
 fn Model.open_questions(self) -> List<Question> {
   worlds = worlds_allowed_by(@answers)
   @suggested
@@ -198,7 +209,10 @@ fn expect_agreement(survey: Survey, model: Model) {
     expect survey.group(a) == group_of_each[at]
     expect survey.different_from(a)
       == groups.filter(group => relation_in(worlds, a, group[0]) is :different)
-    for b in everyone { expect survey.relation(a, b) == relation_in(worlds, a, b) }
+    for b in everyone {
+      expect survey.relation(a, b) == relation_in(worlds, a, b)
+      expect survey.doubts_between(a, b) == model.doubts_between(worlds, a, b)
+    }
   }
 }
 

@@ -62,6 +62,7 @@ fn expect_alike(survey: Survey, other: Survey, chosen: RecordId) {
   for start in List.filled_by(record_count, record) {
     expect survey.relation(start, chosen) == other.relation(start, chosen)
     expect survey.explain(start, chosen) == other.explain(start, chosen)
+    expect survey.doubts_between(start, chosen) == other.doubts_between(start, chosen)
   }
 }
 
