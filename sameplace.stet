@@ -16,7 +16,7 @@ import ./src/knowledge { Knowledge }
 import ./src/meaning {
   Answers, Path, are_answers_in_order, are_apart, are_groups_in_order, are_joined,
   are_questions_in_order, are_records_in_order, is_about, is_added, is_asked_before, is_best_chain,
-  is_between, is_open, is_path, is_whole_group, rule_out,
+  is_between, is_open, is_path, is_put_off, is_whole_group, rule_out,
 }
 import ./src/questions { Questions }
 import ./src/searching
@@ -24,7 +24,7 @@ import ./src/searching
 // What's known about a survey's records, and what's left to ask.
 pub type Survey { knowledge: Knowledge, questions: Questions }
   claim @questions.has_every_open(@knowledge.book.answers)
-  claim @questions.starts_open(@knowledge.book.answers)
+  claim @questions.starts_right(@knowledge.book.answers)
 
 // The answers that have been given and not withdrawn.
 spec fn Survey.standing(self) -> Answers { @knowledge.book.answers }
@@ -58,7 +58,7 @@ export fn Survey.suggest(edit self, questions: [Question]) {
     @questions.add(question)
   }
 
-  @questions.skip_closed(@knowledge)
+  @questions.advance(@knowledge)
 }
 
 spec fn latest_score(earlier: Map<Pair, Int>, questions: [Question], pair: Pair) -> Int? {
@@ -67,7 +67,8 @@ spec fn latest_score(earlier: Map<Pair, Int>, questions: [Question], pair: Pair)
   latest_score(earlier, questions[..questions.size - 1], pair)
 }
 
-// Returns the open question that has the highest score, or none if there's nothing left to ask. It
+// Returns the open question that has the highest score, or none if there's nothing left to ask. One
+// that `doubts_between` has answers for is put off, and only comes when all the others are too. It
 // stays the next question until the survey changes. Its first record has the lower id.
 export fn Survey.next_question(self) -> Question? {
   claim never panics
@@ -79,14 +80,25 @@ export fn Survey.next_question(self) -> Question? {
 
   claim every pair, score in @questions.scores {
     if is_open(@standing(), pair.low, pair.high) {
-      result is some(question) and question.score >= score
+      result is some(question)
+        and (question.score >= score
+          or (is_put_off(@standing(), pair.low, pair.high)
+            and not is_put_off(@standing(), question.first, question.second)))
+    }
+  }
+
+  // **Asked about doubted groups only when no other question is left.**
+  claim if result is some(question) and is_put_off(@standing(), question.first, question.second) {
+    every pair, _ in @questions.scores {
+      if is_open(@standing(), pair.low, pair.high) { is_put_off(@standing(), pair.low, pair.high) }
     }
   }
 
   // Ties go by the records' ids.
   claim every other: Question {
     if @questions.is_suggested(other) and is_open(@standing(), other.first, other.second) {
-      result is some(question) and (question == other or is_asked_before(question, other))
+      result is some(question)
+        and (question == other or is_asked_before(@standing(), question, other))
     }
   }
 
@@ -100,7 +112,8 @@ export fn Survey.next_question(self) -> Question? {
 }
 
 // Returns the suggested pairs that the answers don't settle and that nobody was unsure of, best
-// first. An answer to one may settle others, so take each one to ask from `next_question`.
+// first, and with those that are put off last. An answer to one may settle others, so take each one
+// to ask from `next_question`.
 export fn Survey.open_questions(self) -> List<Question> {
   claim never panics
 
@@ -110,7 +123,7 @@ export fn Survey.open_questions(self) -> List<Question> {
         and is_open(@standing(), question.first, question.second))
   }
 
-  claim are_questions_in_order(result)
+  claim are_questions_in_order(@standing(), result)
 
   @questions.open(@knowledge)
 }
@@ -180,7 +193,7 @@ export fn Survey.answer(edit self, answer: Answer) fails Refusal {
     answer,
     @knowledge.book.answers,
   )
-  @questions.skip_closed(@knowledge)
+  @questions.advance(@knowledge)
 }
 
 // Takes back an answer, and returns it. The survey is then as if that answer had never been given.
@@ -201,7 +214,7 @@ export fn Survey.withdraw(edit self, id: AnswerId) -> Answer fails NoSuchAnswer 
 
   answer = @knowledge.book.answers.get(id) else fail NoSuchAnswer { id }
 
-  // Whatever this answer helped to settle has a record in this group.
+  // Whatever this answer helped to settle or to put off has a record in this group.
   affected = @knowledge.groups.members(answer.first)
   @knowledge.remove(answer)
   proof joining.removing_opens_little(
@@ -217,6 +230,7 @@ export fn Survey.withdraw(edit self, id: AnswerId) -> Answer fails NoSuchAnswer 
     old @knowledge.book.answers,
   )
   @questions.reopen(affected, @knowledge)
+  @questions.advance(@knowledge)
   answer
 }
 

@@ -47,7 +47,11 @@ pub proof fn questions_ignore_history(one: Survey, other: Survey) {
   claim one.open_questions() == other.open_questions()
 
   mean_the_same(one, other)
-  same_members_sorted(one.open_questions(), other.open_questions(), (a, b) => is_asked_before(a, b))
+  same_members_sorted(
+    one.open_questions(),
+    other.open_questions(),
+    (a, b) => is_asked_before(one.standing(), a, b),
+  )
 }
 
 pub proof fn answers_ignore_history(one: Survey, other: Survey) {

@@ -9,7 +9,7 @@ import ./index { Index }
 import ./joining { follows_answers, is_supported, keeps_apart }
 import ./meaning {
   are_answers_in_order, are_apart, are_groups_in_order, are_joined, is_added, is_best_chain,
-  is_between, is_open, is_whole_group, rule_out,
+  is_between, is_open, is_put_off, is_whole_group, rule_out,
 }
 
 pub type Knowledge { pub readonly book: Book, pub readonly groups: Groups, filed: Filing }
@@ -44,6 +44,15 @@ pub fn Knowledge.is_open(self, pair: Pair) -> Bool {
   claim result == is_open(@book.answers, pair.low, pair.high)
 
   @relation(pair.low, pair.high) is :unknown and not @book.has_doubt(pair)
+}
+
+// Says whether the researcher was unsure of any pair from these two records' groups.
+pub fn Knowledge.is_put_off(self, pair: Pair) -> Bool {
+  claim result == is_put_off(@book.answers, pair.low, pair.high)
+
+  proof joining.groups_are_exact(@groups, @book.answers)
+
+  @filed.count(heading_for(@groups, pair.low, :unsure, pair.high)) > 0
 }
 
 // Returns the "unsure" answers whose records nothing else has settled, in order of id.

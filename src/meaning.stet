@@ -57,6 +57,13 @@ pub spec fn is_open(answers: Answers, a: RecordId, b: RecordId) -> Bool {
     and not was_said(answers, a, :unsure, b)
 }
 
+// The researcher was unsure of a record that's joined to a and one that's joined to b.
+pub spec fn is_put_off(answers: Answers, a: RecordId, b: RecordId) -> Bool {
+  any _, answer in answers {
+    answer.reply is :unsure and is_between(answers, answer, a, b)
+  }
+}
+
 // The answers rule out this reply about these records.
 pub spec fn rule_out(answers: Answers, answer: Answer) -> Bool {
   match answer.reply {
@@ -147,11 +154,17 @@ pub spec fn are_answers_in_order(answers: [Answer]) -> Bool {
 }
 
 // Higher scores come first, and then lower ids.
-pub spec fn is_asked_before(a: Question, b: Question) -> Bool {
+pub spec fn outranks(a: Question, b: Question) -> Bool {
   if a.score != b.score { return a.score > b.score }
   if a.first != b.first { a.first < b.first } else { a.second < b.second }
 }
 
-pub spec fn are_questions_in_order(questions: [Question]) -> Bool {
-  questions.strictly_sorted((a, b) => is_asked_before(a, b))
+// Questions that are put off come last, whatever their scores.
+pub spec fn is_asked_before(answers: Answers, a: Question, b: Question) -> Bool {
+  b_waits = is_put_off(answers, b.first, b.second)
+  if is_put_off(answers, a.first, a.second) == b_waits { outranks(a, b) } else { b_waits }
+}
+
+pub spec fn are_questions_in_order(answers: Answers, questions: [Question]) -> Bool {
+  questions.strictly_sorted((a, b) => is_asked_before(answers, a, b))
 }

@@ -2,15 +2,17 @@
 //
 // The likeliest pair goes first. A "same" answer grows a group, and after that one answer about any
 // member settles them all. A "different" answer between two parts of groups that are still to be
-// merged may have to be given again for the other parts, so it's best put off.
+// merged may have to be given again for the other parts, so it's best left for later.
+//
+// A pair from two groups that the researcher was unsure of is put off until no other is left.
 
 import sorted { SortedMap }
 import ./answers { Pair, Question, RecordId }
 import ./index { Index }
 import ./knowledge { Knowledge }
-import ./meaning { Answers, are_questions_in_order, is_asked_before, is_open }
+import ./meaning { Answers, are_questions_in_order, is_open, is_put_off, outranks }
 
-// A suggested pair's place in the queue. Higher scores come first, and then lower ids.
+// A suggested pair's place in a queue. Higher scores come first, and then lower ids.
 data Rank { flipped_score: Int, pair: Pair }
 
 Rank is Ordered
@@ -29,11 +31,14 @@ pub type Questions {
   pub readonly scores: Map<Pair, Int>,
   // Each of those pairs, under both of its records.
   mentions: Index<RecordId, Pair>,
-  // Every open pair. One that has been settled is only dropped when it reaches the front.
-  queue: SortedMap<Rank, ()>,
+  // Every open pair is in one of these queues, and only one that's put off may be behind. A pair
+  // that has been settled or put off is only dropped or moved when it reaches the front.
+  ahead: SortedMap<Rank, ()>,
+  behind: SortedMap<Rank, ()>,
 }
-  claim @queue.is_valid()
-  claim holds_suggestions(@queue, @scores)
+  claim @ahead.is_valid() and holds_suggestions(@ahead, @scores)
+  claim @behind.is_valid() and holds_suggestions(@behind, @scores)
+  claim every rank: Rank { not (@ahead.has(rank) and @behind.has(rank)) }
   claim every record: RecordId, pair: Pair {
     @mentions.has(record, pair)
       == (@scores.has(pair) and (pair.low == record or pair.high == record))
@@ -45,7 +50,7 @@ spec fn holds_suggestions(queue: SortedMap<Rank, ()>, scores: Map<Pair, Int>) ->
   }
 }
 
-// The queue is never full, since a Map holds fewer than 2^32 entries.
+// A queue is never full, since a Map holds fewer than 2^32 entries.
 proof fn queue_is_bounded(queue: SortedMap<Rank, ()>, scores: Map<Pair, Int>) {
   require queue.is_valid(), holds_suggestions(queue, scores)
   claim queue.size <= scores.size
@@ -64,18 +69,32 @@ fn enqueue(edit queue: SortedMap<Rank, ()>, rank: Rank) {
   _ = queue.put(rank, ())
 }
 
-pub spec fn Questions.is_queued(self, pair: Pair) -> Bool {
-  @scores.get(pair) is some(score) and @queue.has(rank_of(pair, score))
+pub spec fn Questions.is_ahead(self, pair: Pair) -> Bool {
+  @scores.get(pair) is some(score) and @ahead.has(rank_of(pair, score))
+}
+
+pub spec fn Questions.is_behind(self, pair: Pair) -> Bool {
+  @scores.get(pair) is some(score) and @behind.has(rank_of(pair, score))
+}
+
+// The pair is in a queue, and isn't behind unless it's put off.
+pub spec fn Questions.is_queued(self, pair: Pair, answers: Answers) -> Bool {
+  @is_ahead(pair) or (@is_behind(pair) and is_put_off(answers, pair.low, pair.high))
 }
 
 pub spec fn Questions.has_every_open(self, answers: Answers) -> Bool {
   every pair, _ in @scores {
-    if is_open(answers, pair.low, pair.high) { @is_queued(pair) }
+    if is_open(answers, pair.low, pair.high) { @is_queued(pair, answers) }
   }
 }
 
-pub spec fn Questions.starts_open(self, answers: Answers) -> Bool {
-  if @first() is some(question) { is_open(answers, question.first, question.second) }
+// The first question is open, and isn't ahead if it's put off.
+pub spec fn Questions.starts_right(self, answers: Answers) -> Bool {
+  if @first() is some(question) {
+    is_open(answers, question.first, question.second)
+      and not (@is_ahead(Pair(question.first, question.second))
+        and is_put_off(answers, question.first, question.second))
+  }
 }
 
 // This is a pair that was suggested, with its latest score, and with the lower id first.
@@ -87,45 +106,57 @@ pub spec fn Questions.is_suggested(self, question: Question) -> Bool {
 pub fn Questions.new() -> Questions {
   claim result.scores.is_empty() and result.first() is none
 
-  Questions { scores: Map(), mentions: Index.new(), queue: SortedMap.new() }
+  Questions {
+    scores: Map(),
+    mentions: Index.new(),
+    ahead: SortedMap.new(),
+    behind: SortedMap.new(),
+  }
 }
 
-// Returns the question at the front. It's only sure to be open after `skip_closed`.
+// Returns the question at the front. It's only sure to be the one to ask after `advance`.
 pub fn Questions.first(self) -> Question? {
-  claim if result is some(question) {
-    @is_suggested(question) and @is_queued(Pair(question.first, question.second))
-  }
-
-  claim every pair, score in @scores {
-    if @is_queued(pair) { result is some(question) and question.score >= score }
-  }
+  claim if result is some(question) { @is_suggested(question) }
 
   claim every other: Question {
-    if @is_suggested(other) and @is_queued(Pair(other.first, other.second)) {
-      result is some(question) and (question == other or is_asked_before(question, other))
+    if @is_suggested(other) and @is_ahead(Pair(other.first, other.second)) {
+      result is some(question)
+        and @is_ahead(Pair(question.first, question.second))
+        and (question == other or outranks(question, other))
     }
   }
 
-  question_at((try @queue.first()).key)
+  claim every other: Question {
+    if @is_suggested(other) and @is_behind(Pair(other.first, other.second)) {
+      result is some(question)
+        and (@is_ahead(Pair(question.first, question.second))
+          or question == other
+          or outranks(question, other))
+    }
+  }
+
+  question_at(try (@ahead.first()?.key else @behind.first()?.key))
 }
 
-// Returns the questions that are open, in the queue's order.
+// Returns the questions that are open, with those that are put off last.
 pub fn Questions.open(self, knowledge: Knowledge) -> List<Question> {
+  proved require @has_every_open(knowledge.book.answers)
+
   claim every question: Question {
     result.has(question)
       == (@is_suggested(question)
-        and @is_queued(Pair(question.first, question.second))
         and is_open(knowledge.book.answers, question.first, question.second))
   }
 
-  claim are_questions_in_order(result)
+  claim are_questions_in_order(knowledge.book.answers, result)
 
-  proof @queue.is_ascending_when_valid()
-  ranks = @queue.keys()
-  prove ranks.strictly_sorted((a, b) => a < b)
-  open_ranks = ranks.filter(rank => knowledge.is_open(rank.pair))
-  prove open_ranks.strictly_sorted((a, b) => a < b)
-  open_ranks.map(question_at)
+  proof @ahead.is_ascending_when_valid()
+  proof @behind.is_ascending_when_valid()
+  ahead = @ahead.keys().filter(rank => knowledge.is_open(rank.pair))
+  behind = @behind.keys().filter(rank => knowledge.is_open(rank.pair))
+  sooner = ahead.filter(rank => not knowledge.is_put_off(rank.pair))
+  later = ahead.filter(rank => knowledge.is_put_off(rank.pair)) + behind
+  (sooner + later.sorted()).map(question_at)
 }
 
 // Adds a pair, or gives it a new score.
@@ -137,33 +168,40 @@ pub fn Questions.add(edit self, question: Question) {
   }
 
   claim every pair: Pair {
-    @is_queued(pair) == (pair == added or (old self).is_queued(pair))
+    @is_ahead(pair) == (pair == added or (old self).is_ahead(pair))
   }
 
-  proof queue_is_bounded(@queue, @scores)
+  claim every pair: Pair {
+    @is_behind(pair) == (pair != added and (old self).is_behind(pair))
+  }
+
+  proof queue_is_bounded(@ahead, @scores)
   pair = Pair(question.first, question.second)
   if @scores.put(pair, question.score) is some(earlier) {
-    _ = @queue.remove(rank_of(pair, earlier))
+    _ = @ahead.remove(rank_of(pair, earlier))
+    _ = @behind.remove(rank_of(pair, earlier))
   }
 
   @mentions.add(pair.low, pair)
   @mentions.add(pair.high, pair)
-  enqueue(edit @queue, rank_of(pair, question.score))
+  enqueue(edit @ahead, rank_of(pair, question.score))
 }
 
 // Queues every pair that has one of these records and is open.
 pub fn Questions.reopen(edit self, records: [RecordId], knowledge: Knowledge) {
+  spec answers = knowledge.book.answers
+
   claim identical(@scores, old @scores)
   claim every pair, _ in @scores {
-    @is_queued(pair)
-      == ((old self).is_queued(pair)
+    @is_queued(pair, answers)
+      == ((old self).is_queued(pair, answers)
         or (knowledge.is_open(pair) and (records.has(pair.low) or records.has(pair.high))))
   }
 
   for at, record in records {
     invariant every pair, _ in @scores {
-      @is_queued(pair)
-        == ((old self).is_queued(pair)
+      @is_queued(pair, answers)
+        == ((old self).is_queued(pair, answers)
           or (knowledge.is_open(pair)
             and (records[..at].has(pair.low) or records[..at].has(pair.high))))
     }
@@ -173,41 +211,77 @@ pub fn Questions.reopen(edit self, records: [RecordId], knowledge: Knowledge) {
 }
 
 fn Questions.reopen_one(edit self, record: RecordId, knowledge: Knowledge) {
+  spec answers = knowledge.book.answers
+
   claim identical(@scores, old @scores)
   claim every pair, _ in @scores {
-    @is_queued(pair)
-      == ((old self).is_queued(pair)
+    @is_queued(pair, answers)
+      == ((old self).is_queued(pair, answers)
         or (knowledge.is_open(pair) and (pair.low == record or pair.high == record)))
   }
 
   pairs = @mentions.values(record)
   for at, pair in pairs {
-    invariant @queue.is_valid() and holds_suggestions(@queue, @scores)
-    invariant every each, score in @scores {
-      @queue.has(rank_of(each, score))
-        == ((old self).is_queued(each) or (knowledge.is_open(each) and pairs[..at].has(each)))
+    invariant identical(@scores, old @scores)
+    invariant every each, _ in @scores {
+      @is_queued(each, answers)
+        == ((old self).is_queued(each, answers)
+          or (knowledge.is_open(each) and pairs[..at].has(each)))
     }
 
-    proof queue_is_bounded(@queue, @scores)
-    if knowledge.is_open(pair) { enqueue(edit @queue, rank_of(pair, @scores[pair])) }
+    if knowledge.is_open(pair) { @place(pair, knowledge) }
   }
 }
 
-// Drops questions from the front until the first is open.
-pub fn Questions.skip_closed(edit self, knowledge: Knowledge) {
-  claim identical(@scores, old @scores) and @starts_open(knowledge.book.answers)
-  claim if (old self).has_every_open(knowledge.book.answers) {
-    @has_every_open(knowledge.book.answers)
+// Puts a pair behind if it's put off, and otherwise ahead.
+fn Questions.place(edit self, pair: Pair, knowledge: Knowledge) {
+  spec answers = knowledge.book.answers
+
+  proved require @scores.has(pair)
+
+  claim identical(@scores, old @scores)
+  claim every each, _ in @scores {
+    @is_queued(each, answers) == (each == pair or (old self).is_queued(each, answers))
   }
 
-  while @queue.first()?.key is some(rank) and not knowledge.is_open(rank.pair) {
-    invariant @queue.is_valid() and holds_suggestions(@queue, @scores)
-    invariant every each: Rank {
-      if (old @queue).has(each) and is_open(knowledge.book.answers, each.pair.low, each.pair.high) {
-        @queue.has(each)
-      }
-    }
+  proof queue_is_bounded(@ahead, @scores)
+  proof queue_is_bounded(@behind, @scores)
+  rank = rank_of(pair, @scores[pair])
+  if knowledge.is_put_off(pair) {
+    _ = @ahead.remove(rank)
+    enqueue(edit @behind, rank)
+  } else {
+    _ = @behind.remove(rank)
+    enqueue(edit @ahead, rank)
+  }
+}
 
-    _ = @queue.remove(rank)
+// Drops the questions at the front that aren't open, and moves those that are put off behind, until
+// the first is the one to ask.
+pub fn Questions.advance(edit self, knowledge: Knowledge) {
+  spec answers = knowledge.book.answers
+
+  proved require @has_every_open(answers)
+
+  claim identical(@scores, old @scores)
+  claim @has_every_open(answers) and @starts_right(answers)
+
+  while @ahead.first()?.key is some(rank) {
+    invariant identical(@scores, old @scores) and @has_every_open(answers)
+    decreases @ahead.size
+
+    if not knowledge.is_open(rank.pair) {
+      _ = @ahead.remove(rank)
+    } else if knowledge.is_put_off(rank.pair) {
+      @place(rank.pair, knowledge)
+    } else {
+      return
+    }
+  }
+
+  while @behind.first()?.key is some(rank) and not knowledge.is_open(rank.pair) {
+    invariant @has_every_open(answers)
+
+    _ = @behind.remove(rank)
   }
 }

@@ -86,7 +86,10 @@ fn Model.open_questions(self) -> List<Question> {
   @suggested
     .filter(pair => relation_in(worlds, pair.first, pair.second) is :unknown)
     .filter(pair => not @answers.any(answer => is_about(answer, pair.first, pair.second)))
-    .sorted_by(pair => (-i128(pair.score), pair.first, pair.second))
+    .sorted_by(pair => {
+      is_put_off = not @doubts_between(worlds, pair.first, pair.second).is_empty()
+      (is_put_off, -i128(pair.score), pair.first, pair.second)
+    })
 }
 
 fn Model.choose_id(self, choice: u8) -> AnswerId? {
