@@ -44,6 +44,7 @@ impl Session {
     fn ask(&self) -> Result<()> {
         match self.survey.next_question()? {
             Some(next) => {
+                print_put_off(&self.survey.doubts_between(next.first, next.second)?);
                 println!("One place? {} and {}", describe(next.first), describe(next.second))
             }
             None => println!("Nothing is left to ask."),
@@ -113,6 +114,20 @@ impl Session {
         println!("Pairs still open: {}", self.survey.open_questions()?.len());
         Ok(())
     }
+}
+
+/// A pair that has doubts is put off, and is only asked when all that are left are put off too.
+fn print_put_off(doubts: &[Answer]) {
+    if doubts.is_empty() {
+        return;
+    }
+    let noun = if doubts.len() == 1 { "answer" } else { "answers" };
+    let numbers: Vec<String> = doubts.iter().map(|doubt| doubt.id.0.to_string()).collect();
+    println!(
+        "This pair was put off: you were unsure of its groups in {noun} {}.",
+        numbers.join(", ")
+    );
+    println!("Only put-off pairs are left, so you may want to quit.");
 }
 
 fn print_chain(chain: &[Link]) {

@@ -31,6 +31,12 @@ fn an_unsure_pair_is_reported_at_the_end() {
 }
 
 #[test]
+fn a_put_off_pair_is_asked_last_with_the_numbers_of_its_doubts() {
+    let typed = "s\ns\ns\nu\ns\ns\nd\nu\nwithdraw 4\nd\n";
+    assert_eq!(run(typed), include_str!("put_off.txt"));
+}
+
+#[test]
 fn bad_input_changes_nothing() {
     let printed = run("\nyes\nsame 1 10\nwhy x 1\nwithdraw 1\nwithdraw x\ndifferent 1 1\n");
     for message in ["no record 10.", "no record x.", "no answer 1 to", "differ from itself"] {
