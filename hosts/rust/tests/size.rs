@@ -74,6 +74,65 @@ fn a_national_survey_is_grouped_with_few_questions() {
 }
 
 #[test]
+fn records_that_nobody_can_place_hold_up_no_useful_question() {
+    let records = 300_000;
+    let is_obscure = |record: u64| record % 20 == 7;
+    let mut survey = Survey::new().unwrap();
+    survey.suggest(&noisy_pairs(records)).unwrap();
+
+    let (mut asked, mut put_off) = (0, 0);
+    timed("ask and answer, with 5% of the records unsure", || {
+        while let Some(Question { first, second, .. }) = survey.next_question().unwrap() {
+            let reply = if is_obscure(first.0) || is_obscure(second.0) {
+                Reply::Unsure
+            } else if is_one_place(first.0, second.0) {
+                Reply::Same
+            } else {
+                Reply::Different
+            };
+            if survey.doubts_between(first, second).unwrap().is_empty() {
+                assert_eq!(put_off, 0, "this should have come before the put-off questions");
+            } else {
+                assert_eq!(reply, Reply::Unsure);
+                put_off += 1;
+            }
+            say(&mut survey, asked, first.0, reply, second.0);
+            asked += 1;
+        }
+    });
+    println!("{asked} questions, of which the last {put_off} were put off");
+
+    // No pair was lost: each obscure record was asked about with all the others in its district.
+    assert_eq!(survey.doubts().unwrap().len() as u64, records / 20 * (RECORDS_PER_DISTRICT - 1));
+    assert!(put_off > 0);
+
+    let placed: Vec<RecordId> = (0..records).filter(|&n| !is_obscure(n)).map(RecordId).collect();
+    let truth: Vec<&[RecordId]> = placed.chunk_by(|a, b| is_one_place(a.0, b.0)).collect();
+    assert!(survey.groups().unwrap() == truth);
+}
+
+#[test]
+fn one_doubt_puts_off_every_pair_across_two_large_groups() {
+    let size = 500;
+    let pair = |a, b, score| Question { first: RecordId(a), second: RecordId(b), score };
+    let mut survey = Survey::new().unwrap();
+    (2..2 * size).for_each(|n| say(&mut survey, n, n - 2, Reply::Same, n));
+    let mut pairs: Vec<Question> =
+        (0..size * size).map(|n| pair(n / size * 2, n % size * 2 + 1, 90)).collect();
+    let other = pair(2 * size, 2 * size + 1, 10);
+    pairs.push(other);
+    survey.suggest(&pairs).unwrap();
+
+    timed("put off two large groups", || say(&mut survey, 0, 0, Reply::Unsure, 1));
+    let open = timed("list them", || survey.open_questions().unwrap());
+    assert_eq!(open.len(), pairs.len() - 1);
+    assert_eq!(open[..2], [other, pair(0, 3, 90)]);
+
+    timed("bring them back", || survey.withdraw(AnswerId(0)).unwrap());
+    assert_eq!(survey.next_question().unwrap(), Some(pair(0, 1, 90)));
+}
+
+#[test]
 fn one_long_chain_is_explained_and_split() {
     let last = 100_000;
     let mut survey = Survey::new().unwrap();
