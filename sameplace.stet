@@ -124,6 +124,7 @@ export fn Survey.open_questions(self) -> List<Question> {
   }
 
   claim are_questions_in_order(@standing(), result)
+  claim result.first() == @next_question()
 
   @questions.open(@knowledge)
 }
@@ -155,7 +156,9 @@ export fn Survey.doubts_between(self, a: RecordId, b: RecordId) -> List<Answer> 
   }
 
   claim are_answers_in_order(result)
-  claim if @relation(a, b) is not :unknown { result.is_empty() }
+
+  // A caller can tell by this whether an open pair is put off.
+  claim result.is_empty() == (@relation(a, b) is not :unknown or not is_put_off(@standing(), a, b))
 
   @knowledge.doubts_between(a, b)
 }

@@ -16,6 +16,7 @@ proof fn mean_the_same(one: Survey, other: Survey) {
   claim every a: RecordId, b: RecordId { are_joined(these, a, b) == are_joined(those, a, b) }
   claim every a: RecordId, b: RecordId { are_apart(these, a, b) == are_apart(those, a, b) }
   claim every a: RecordId, b: RecordId { is_open(these, a, b) == is_open(those, a, b) }
+  claim every a: RecordId, b: RecordId { is_put_off(these, a, b) == is_put_off(those, a, b) }
 
   prove every a: RecordId, b: RecordId {
     if are_joined(these, a, b) { are_joined(those, a, b) }
@@ -69,7 +70,10 @@ pub proof fn doubts_between_ignore_history(one: Survey, other: Survey, a: Record
   claim one.doubts_between(a, b) == other.doubts_between(a, b)
 
   mean_the_same(one, other)
-  same_members_sorted(one.doubts_between(a, b), other.doubts_between(a, b), (x, y) => x.id < y.id)
+  answers_ignore_history(one, other)
+  (these, those) = (one.doubts_between(a, b), other.doubts_between(a, b))
+  prove every answer: Answer { these.has(answer) == those.has(answer) }
+  same_members_sorted(these, those, (x, y) => x.id < y.id)
 }
 
 pub proof fn groups_ignore_history(one: Survey, other: Survey, record: RecordId) {

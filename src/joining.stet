@@ -2,7 +2,7 @@
 
 import ./answers { Answer, RecordId }
 import ./groups { Groups }
-import ./meaning { Answers, Path, are_joined, is_added, is_open, is_path, was_said }
+import ./meaning { Answers, Path, are_joined, is_added, is_open, is_path, is_put_off, was_said }
 
 // Records that were said to be the same are in one group.
 pub spec fn follows_answers(groups: Groups, answers: Answers) -> Bool {
@@ -186,11 +186,15 @@ pub proof fn removing_keeps_support(
   }
 }
 
-// One more answer opens no pair.
+// One more answer opens no pair, and brings none back that was put off.
 pub proof fn adding_opens_nothing(groups: Groups, before: Answers, answer: Answer, after: Answers) {
   require follows_answers(groups, before), is_added(before, answer, after)
   claim every a: RecordId, b: RecordId {
     if is_open(after, a, b) { is_open(before, a, b) }
+  }
+
+  claim every a: RecordId, b: RecordId {
+    if is_put_off(before, a, b) { is_put_off(after, a, b) }
   }
 
   prove every a: RecordId, b: RecordId {
@@ -200,7 +204,8 @@ pub proof fn adding_opens_nothing(groups: Groups, before: Answers, answer: Answe
   }
 }
 
-// Taking away an answer only opens pairs that have a record in its first record's group.
+// Taking away an answer only opens or brings back pairs that have a record in its first record's
+// group.
 pub proof fn removing_opens_little(
   groups: Groups,
   before: Answers,
@@ -212,6 +217,12 @@ pub proof fn removing_opens_little(
     is_added(after, answer, before)
   claim every a: RecordId, b: RecordId {
     if is_open(after, a, b) and not is_open(before, a, b) {
+      groups.are_together(answer.first, a) or groups.are_together(answer.first, b)
+    }
+  }
+
+  claim every a: RecordId, b: RecordId {
+    if is_put_off(before, a, b) and not is_put_off(after, a, b) {
       groups.are_together(answer.first, a) or groups.are_together(answer.first, b)
     }
   }

@@ -77,7 +77,12 @@ pub fn Knowledge.doubts_between(self, a: RecordId, b: RecordId) -> List<Answer> 
   proof joining.groups_are_exact(@groups, @book.answers)
 
   if @relation(a, b) is not :unknown { return [] }
-  @filed.values(heading_for(@groups, a, :unsure, b)).sorted().map(id => @book.answers[id])
+  ids = @filed.values(heading_for(@groups, a, :unsure, b)).sorted()
+  prove every id, answer in @book.answers {
+    ids.has(id) == (answer.reply is :unsure and is_between(@book.answers, answer, a, b))
+  }
+
+  ids.map(id => @book.answers[id])
 }
 
 // Returns the chain of answers that settles two records, if there is one.

@@ -150,13 +150,57 @@ pub fn Questions.open(self, knowledge: Knowledge) -> List<Question> {
 
   claim are_questions_in_order(knowledge.book.answers, result)
 
-  proof @ahead.is_ascending_when_valid()
-  proof @behind.is_ascending_when_valid()
-  ahead = @ahead.keys().filter(rank => knowledge.is_open(rank.pair))
-  behind = @behind.keys().filter(rank => knowledge.is_open(rank.pair))
+  (ahead, behind) = (open_ranks(@ahead, knowledge), open_ranks(@behind, knowledge))
   sooner = ahead.filter(rank => not knowledge.is_put_off(rank.pair))
-  later = ahead.filter(rank => knowledge.is_put_off(rank.pair)) + behind
-  (sooner + later.sorted()).map(question_at)
+  later = merged(ahead.filter(rank => knowledge.is_put_off(rank.pair)), behind)
+  prove every rank in behind { knowledge.is_put_off(rank.pair) }
+  prove sooner.strictly_sorted((a, b) => a < b)
+  prove every rank in sooner {
+    not is_put_off(knowledge.book.answers, rank.pair.low, rank.pair.high)
+  }
+
+  prove every rank in later {
+    is_put_off(knowledge.book.answers, rank.pair.low, rank.pair.high)
+  }
+
+  prove every rank: Rank {
+    (sooner.has(rank) or later.has(rank)) == (ahead.has(rank) or behind.has(rank))
+  }
+
+  ranks = sooner + later
+  prove every pair, score in @scores {
+    if knowledge.is_open(pair) { ranks.has(rank_of(pair, score)) }
+  }
+
+  ranks.map(question_at)
+}
+
+fn open_ranks(queue: SortedMap<Rank, ()>, knowledge: Knowledge) -> List<Rank> {
+  proved require queue.is_valid()
+
+  claim every rank: Rank {
+    result.has(rank) == (queue.has(rank) and knowledge.is_open(rank.pair))
+  }
+
+  claim result.strictly_sorted((a, b) => a < b)
+
+  proof queue.is_ascending_when_valid()
+  ranks = queue.keys()
+  prove ranks.strictly_sorted((a, b) => a < b)
+  ranks.filter(rank => knowledge.is_open(rank.pair))
+}
+
+fn merged(these: [Rank], those: [Rank]) -> List<Rank> {
+  proved require these.strictly_sorted((a, b) => a < b), those.strictly_sorted((a, b) => a < b)
+  proved require every rank in these { not those.has(rank) }
+
+  claim every rank: Rank { result.has(rank) == (these.has(rank) or those.has(rank)) }
+  claim result.strictly_sorted((a, b) => a < b)
+
+  var ranks = these + those
+  prove ranks.all_distinct(rank => rank)
+  ranks.sort()
+  ranks
 }
 
 // Adds a pair, or gives it a new score.
@@ -242,6 +286,10 @@ fn Questions.place(edit self, pair: Pair, knowledge: Knowledge) {
   claim identical(@scores, old @scores)
   claim every each, _ in @scores {
     @is_queued(each, answers) == (each == pair or (old self).is_queued(each, answers))
+  }
+
+  claim if knowledge.is_put_off(pair) and (old self).is_ahead(pair) {
+    @ahead.size < old @ahead.size
   }
 
   proof queue_is_bounded(@ahead, @scores)
