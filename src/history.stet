@@ -42,17 +42,27 @@ pub proof fn relations_ignore_history(one: Survey, other: Survey, a: RecordId, b
   }
 }
 
-pub proof fn questions_ignore_history(one: Survey, other: Survey) {
+pub proof fn next_question_ignores_history(one: Survey, other: Survey) {
   require are_alike(one, other)
   claim one.next_question() == other.next_question()
+
+  mean_the_same(one, other)
+
+  // Each survey's question is open in the other, so neither can come before the other.
+  prove if one.next_question() is some(this) { other.questions.is_suggested(this) }
+  prove if other.next_question() is some(that) { one.questions.is_suggested(that) }
+}
+
+pub proof fn questions_ignore_history(one: Survey, other: Survey) {
+  require are_alike(one, other)
   claim one.open_questions() == other.open_questions()
 
   mean_the_same(one, other)
-  same_members_sorted(
-    one.open_questions(),
-    other.open_questions(),
-    (a, b) => is_asked_before(one.standing(), a, b),
-  )
+  (these, those) = (one.open_questions(), other.open_questions())
+
+  // The two lists have the same questions, and there's only one order for them.
+  prove every question: Question { these.has(question) == those.has(question) }
+  same_members_sorted(these, those, (a, b) => is_asked_before(one.standing(), a, b))
 }
 
 pub proof fn answers_ignore_history(one: Survey, other: Survey) {
