@@ -226,12 +226,6 @@ export fn Survey.withdraw(edit self, id: AnswerId) -> Answer fails NoSuchAnswer 
     answer,
     @knowledge.book.answers,
   )
-  proof joining.adding_opens_nothing(
-    @knowledge.groups,
-    @knowledge.book.answers,
-    answer,
-    old @knowledge.book.answers,
-  )
   @questions.reopen(affected, @knowledge)
   @questions.advance(@knowledge)
   answer

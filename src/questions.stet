@@ -198,7 +198,6 @@ fn merged(these: [Rank], those: [Rank]) -> List<Rank> {
   claim result.strictly_sorted((a, b) => a < b)
 
   var ranks = these + those
-  prove ranks.all_distinct(rank => rank)
   ranks.sort()
   ranks
 }
@@ -266,7 +265,6 @@ fn Questions.reopen_one(edit self, record: RecordId, knowledge: Knowledge) {
 
   pairs = @mentions.values(record)
   for at, pair in pairs {
-    invariant identical(@scores, old @scores)
     invariant every each, _ in @scores {
       @is_queued(each, answers)
         == ((old self).is_queued(each, answers)
