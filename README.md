@@ -13,7 +13,8 @@ cargo run --manifest-path hosts/rust/Cargo.toml
 ```
 
 That builds the crate, and runs a small caller that asks you about nine made-up records.
-[hosts/rust/tests/session.txt](hosts/rust/tests/session.txt) shows what it prints in a session.
+[hosts/rust/tests/session.txt](hosts/rust/tests/session.txt) shows what it prints in a session, and
+[put_off.txt](hosts/rust/tests/put_off.txt) beside it shows one with "unsure" answers.
 
 ## Use it
 
@@ -60,17 +61,26 @@ fn main() -> Result<(), Box<dyn std::error::Error>> {
 | Call | What it does |
 |-|-|
 | `suggest(pairs)` | Adds scored pairs to ask about, or scores them again |
-| `next_question()` | The open pair with the highest score, if there is one |
+| `next_question()` | The open pair with the highest score, if there is one. Put-off pairs come last |
 | `answer(answer)` | Takes in same, different or unsure about any pair, or refuses it |
 | `withdraw(id)` | Takes an answer back |
 | `groups()`, `group(record)` | The groups of two or more records, or one record's group |
 | `relation(a, b)` | Same, different or unknown |
 | `explain(a, b)` | A shortest chain of answers that settles a pair |
 | `different_from(record)` | The groups that are known to be other places |
-| `open_questions()` | Every open pair, best first. One answer may settle several, so ask by `next_question` |
+| `open_questions()` | Every open pair, in that order. One answer may settle several, so ask by `next_question` |
 | `doubts()` | The unsure answers that nothing has settled since |
 | `doubts_between(a, b)` | Those of them that have one record in a's group and the other in b's |
 | `answers()` | The answers that stand |
+
+An open pair is **put off** while a standing "unsure" answer has one record in each of its two groups.
+It's still asked, since another spelling may settle it, but only when no other question is left. So
+if `doubts_between` isn't empty for the next question, only put-off questions remain, and the
+researcher can stop. The very pair that someone was unsure of isn't asked again until that answer is
+withdrawn.
+
+An answer that contradicts earlier ones is refused, and nothing is inferred from it. To leave a
+dispute open, keep the refused answer yourself.
 
 The library saves nothing. To carry on later, store `answers()` and the latest score of each pair,
 and give them to a new survey in any order. Or store each answer once it's accepted, and **delete it
@@ -79,13 +89,18 @@ correction.
 
 The likeliest pairs are asked first, since groups that grow early let one answer settle many pairs.
 In a simulated survey of 300,000 records and 1.35 million noisily scored pairs, that took 277,088
-questions, where the fewest possible is 270,000. Random scores took 408,847. Spelling is a poor score
-where many places share a name, so use whatever else you know, such as the parish.
+questions, where the fewest possible is 270,000. Random scores took 408,847. When 5% of the records
+always got "unsure", it took 397,902, and every useful answer came before the last 95,889, which were
+put off.
+
+Apart from putting off, only the score and the ids decide the order, so good scores are your job.
+Spelling is a poor score where many places share a name: with 20 places of one name, it took 820
+questions where 250 would do. Use whatever else you know, such as the parish.
 
 Loading those pairs and taking all of the answers took about 3 seconds, and the whole test about
-550 MB. A withdrawal or a chain only looks at the groups involved, with their answers and pairs.
-Withdrawing from a chain of 100,000 records took 50 ms, and from a group of 1,000 with every pair
-suggested, about 35 ms.
+550 MB. With the unsure records, it took about 4 seconds. A withdrawal or a chain only looks at the
+groups involved, with their answers and pairs. Withdrawing from a chain of 100,000 records took
+50 ms, and from a group of 1,000 with every pair suggested, about 35 ms.
 
 ## What's proved
 
@@ -100,11 +115,14 @@ claims are in [sameplace.stet](sameplace.stet), [src/history.stet](src/history.s
   could be one place or two, with every answer still true.
 - `groups` lists exactly the groups of two or more records. `different_from` lists exactly those that
   are known to differ from the record's, each one whole.
-- The next question is a suggested pair that the answers don't settle and that nobody was unsure of,
-  and no such pair has a higher score. There's no next question only when no such pair is left.
-  `open_questions` lists those pairs and no others.
+- The next question is a suggested pair that the answers don't settle and that nobody was unsure of.
+  There's no next question only when no such pair is left. `open_questions` lists those pairs and no
+  others, whether or not they're put off, with their latest scores. It starts with the next question.
+- The next question is a put-off pair only when every open pair is. No open pair has a higher score,
+  unless that pair is put off and the next question isn't.
 - An unsure answer changes no group and no known difference. `doubts` lists exactly those whose pairs
-  are still unsettled.
+  are still unsettled, and `doubts_between` exactly those of them that link the two groups. For an
+  open pair, it's empty exactly when the pair isn't put off. For a settled pair, it's always empty.
 - An answer is refused exactly when the standing answers settle the opposite, or its id is in use. A
   refusal changes nothing, and no group holds two records that a standing answer says are different.
 - Every settled pair has a chain, and so does every contradiction. It leads from the one record to
@@ -115,15 +133,16 @@ claims are in [sameplace.stet](sameplace.stet), [src/history.stet](src/history.s
   equally short chains is shown.
 - A new survey accepts all of another's standing answers, in any order.
 - No list repeats an item. Records and answers are in order of id, groups in order of their lowest
-  ids, and questions in order of score and then of ids.
+  ids. Questions that are put off follow the others, and each part is in order of score and then of
+  ids.
 - Every call ends, and none can panic.
 
 ### Where the proofs stop
 
 - The proofs don't cover running out of memory or time. If `Limits` that you set stop `suggest`,
   `answer` or `withdraw`, **the survey may be closed, and all that it held lost.** The error's
-  `handles_closed` says so. So keep your stored answers up to date as you go. A call that only reads
-  leaves it open.
+  `handles_closed` says so. So keep your stored answers up to date as you go, and build it again from
+  them. A call that only reads leaves it open.
 - If a refusal's chain doesn't fit in your memory limit, `answer` gives `AnswerLost` in its place. The
   answer was still refused.
 - The proofs rely on the claims of Stet's own lists, maps and sorts.
