@@ -1,7 +1,10 @@
 # Notes
 
 ## Open questions about the spec
-None.
+- Should a preview also show the open pairs that would only move? Withdrawing an "unsure" answer, or
+  splitting a group, can bring put-off pairs forward. The ticket asks only for pairs that would reopen,
+  so those aren't shown. Where the small caller says that nothing would change, it says that of the
+  groups, the known differences and which pairs are open.
 
 ## Rules that must always hold
 1. **Only answers merge.** Two records are in one group exactly when a chain of "same" answers joins
@@ -18,6 +21,11 @@ None.
 8. **Putting a pair off changes only when it's asked.** No open pair is lost, and no group or known
    difference changes.
 9. **The order depends only on the scores and the answers that stand,** however they came about.
+10. **What I'm shown before a withdrawal is exactly what happens when I withdraw.**
+11. **Every suspect is listed, and nothing else is.** The list depends only on the scores, `likely` and
+    the answers that stand, however they came about.
+12. **Looking changes nothing.** However strongly the scores disagree with an answer, it stands until I
+    withdraw it.
 
 ## Other rules
 - An open pair is put off while a standing "unsure" answer has one record in each of its two groups,
@@ -47,3 +55,13 @@ None.
 - A withdrawn answer's id can be used again. An answer whose id is in use is refused for that, even
   if it's also a contradiction.
 - Only suggested pairs are asked. When none is left, other pairs may still be unknown.
+- A standing "same" or "different" answer stands alone if its records would be unknown to each other
+  without it. Its sides are the groups that its first and its second record would then have.
+- `if_withdrawn` gives the sides of an answer that stands alone, and the pairs that aren't open now and
+  would be then, in the order that they'd have. It fails as `withdraw` does.
+- A suggested pair looks like one place if its latest score is at least `likely`. Each pair across an
+  answer's sides counts once, for the answer or against it, even if someone was unsure of it.
+- A suspect stands alone, and has more pairs against it than for it. The greatest lead comes first, and
+  then the lower answer id. Suspects never become questions.
+- The small caller's `check SCORE` takes any whole number of 64 bits, even one outside its own scores'
+  range. Its `preview N` shows the sides even if no pair would reopen.
