@@ -9,7 +9,7 @@ must be proved
 part src/history, src/worlds
 
 import ./src/answers {
-  Answer, AnswerId, Link, NoSuchAnswer, Pair, Question, RecordId, Refusal, Relation,
+  Answer, AnswerId, Link, NoSuchAnswer, Pair, Preview, Question, RecordId, Refusal, Relation,
 }
 import ./src/joining
 import ./src/knowledge { Knowledge }
@@ -20,6 +20,7 @@ import ./src/meaning {
 }
 import ./src/questions { Questions }
 import ./src/searching
+import ./src/supposing { Supposition }
 
 // What's known about a survey's records, and what's left to ask.
 pub type Survey { knowledge: Knowledge, questions: Questions }
@@ -229,6 +230,16 @@ export fn Survey.withdraw(edit self, id: AnswerId) -> Answer fails NoSuchAnswer 
   @questions.reopen(affected, @knowledge)
   @questions.advance(@knowledge)
   answer
+}
+
+// Shows what withdrawing an answer would do, and changes nothing. A "same" or "different" answer
+// stands alone if its records would be unknown to each other without it, and only then has sides.
+export fn Survey.if_withdrawn(self, id: AnswerId) -> Preview fails NoSuchAnswer {
+  claim never panics
+
+  answer = @knowledge.book.answers.get(id) else fail NoSuchAnswer { id }
+  then = Supposition.new(@knowledge, answer)
+  Preview { sides: then.sides(), reopened: @questions.reopened(then) }
 }
 
 // Returns the answers that stand, in order of id.

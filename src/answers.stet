@@ -26,6 +26,18 @@ pub fn Answer.link_to(self, to: RecordId) -> Link {
   Link { answer: @id, from: if to == @second { @first } else { @second }, to, reply: @reply }
 }
 
+// The groups that an answer's first and second records would have without it, each in order of id.
+pub data Sides { first: List<RecordId>, second: List<RecordId> }
+
+// What withdrawing an answer would do.
+pub data Preview {
+  // There are none unless the answer stands alone, so that its records would be unknown to each
+  // other.
+  sides: Sides?,
+  // The pairs that aren't open now and would be then, in the order that they'd have.
+  reopened: List<Question>,
+}
+
 // Two records, in no order.
 pub data Pair { low: RecordId, high: RecordId } where low <= high
 

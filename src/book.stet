@@ -72,6 +72,9 @@ pub fn Book.has_doubt(self, pair: Pair) -> Bool {
   @doubts.count(pair) > 0
 }
 
+// The same, but leaves out the answer that has this id.
+pub fn Book.has_other_doubt(self, pair: Pair, id: AnswerId) -> Bool { @doubts.has_other(pair, id) }
+
 pub fn Book.add(edit self, answer: Answer) {
   proved require not @answers.has(answer.id)
 

@@ -20,6 +20,12 @@ pub fn Index.count(self, key: K) -> Size {
   set.size
 }
 
+// Says whether a key has any value but this one.
+pub fn Index.has_other(self, key: K, value: V) -> Bool {
+  set = @sets.get(key) else return false
+  set.size > 1 or not set.has(value)
+}
+
 // Returns the values under a key, in no particular order.
 pub fn Index.values(self, key: K) -> List<V> {
   claim every value: V { result.has(value) == @has(key, value) }

@@ -20,7 +20,10 @@ test "an index agrees with a list of pairs" (steps: List<Step>) {
       expect index.values(key).sorted() == values
       expect index.count(key) == values.size
       expect index.keys().has(key) == not values.is_empty()
-      for value in 0..3 { expect index.has(key, value) == values.has(value) }
+      for value in 0..3 {
+        expect index.has(key, value) == values.has(value)
+        expect index.has_other(key, value) == values.any(other => other != value)
+      }
     }
   }
 }

@@ -8,11 +8,15 @@ import ./groups { Groups }
 import ./index { Index }
 import ./joining { follows_answers, is_supported, keeps_apart }
 import ./meaning {
-  are_answers_in_order, are_apart, are_groups_in_order, are_joined, is_added, is_best_chain,
-  is_between, is_open, is_put_off, is_whole_group, rule_out,
+  Answers, are_answers_in_order, are_apart, are_groups_in_order, are_joined, is_added,
+  is_best_chain, is_between, is_open, is_put_off, is_whole_group, rule_out,
 }
 
-pub type Knowledge { pub readonly book: Book, pub readonly groups: Groups, filed: Filing }
+pub type Knowledge {
+  pub readonly book: Book,
+  pub readonly groups: Groups,
+  pub readonly filed: Filing,
+}
   claim follows_answers(@groups, @book.answers)
   claim is_supported(@groups, @book.answers)
   claim keeps_apart(@groups, @book.answers)
@@ -221,7 +225,7 @@ fn Knowledge.remove_and_regroup(edit self, answer: Answer) {
     answer,
     @book.answers,
   )
-  rejoin(edit @groups, affected, proof_only(@book), proof_only(members))
+  rejoin(edit @groups, affected, proof_only(@book.answers), proof_only(members))
 
   // Other groups are untouched, so every "same" answer is followed again. No group has grown, so
   // every "different" answer is still kept.
@@ -243,10 +247,10 @@ fn Knowledge.remove_and_regroup(edit self, answer: Answer) {
 }
 
 // Merges groups by the "same" answers among these.
-fn rejoin(
+pub fn rejoin(
   edit groups: Groups,
   answers: [Answer],
-  book: ProofOnly<Book>,
+  standing: ProofOnly<Answers>,
   members: ProofOnly<List<RecordId>>,
 ) {
   proved require changes_only(members, groups, groups)
@@ -254,9 +258,10 @@ fn rejoin(
     if answer.reply is :same { members.has(answer.first) and members.has(answer.second) }
   }
 
-  proved require is_supported(groups, book.answers), every answer in answers { book.has(answer) }
+  proved require is_supported(groups, standing),
+    every answer in answers { standing.get(answer.id) == answer }
 
-  claim is_supported(groups, book.answers)
+  claim is_supported(groups, standing)
   claim every answer in answers {
     if answer.reply is :same { groups.are_together(answer.first, answer.second) }
   }
@@ -264,7 +269,7 @@ fn rejoin(
   claim changes_only(members, old groups, groups)
 
   for at, answer in answers {
-    invariant is_supported(groups, book.answers)
+    invariant is_supported(groups, standing)
     invariant every done in answers[..at] {
       if done.reply is :same { groups.are_together(done.first, done.second) }
     }
@@ -275,8 +280,8 @@ fn rejoin(
       spec before = groups
       (moving, staying) = groups.smaller_first(answer.first, answer.second)
       groups.merge(moving, staying)
-      prove book.has(answer)
-      proof joining.merge_is_supported(before, groups, book.answers, moving, staying)
+      prove standing.get(answer.id) == answer
+      proof joining.merge_is_supported(before, groups, standing, moving, staying)
     }
   }
 }

@@ -80,6 +80,17 @@ pub spec fn is_added(earlier: Answers, answer: Answer, later: Answers) -> Bool {
   }
 }
 
+// The answers that would stand if this one were withdrawn.
+pub spec fn without(answers: Answers, id: AnswerId) -> Answers {
+  claim every other: AnswerId {
+    result.get(other) == if other == id { none } else { answers.get(other) }
+  }
+
+  var rest = answers
+  rest.swap_remove(id)
+  rest
+}
+
 // The links lead from a to b, and each is a "same" or "different" answer that stands.
 pub spec fn is_chain(answers: Answers, chain: [Link], a: RecordId, b: RecordId) -> Bool {
   (if chain.size == 0 { a == b } else { chain[0].from == a and chain[chain.size - 1].to == b })

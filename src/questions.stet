@@ -11,6 +11,7 @@ import ./answers { Pair, Question, RecordId }
 import ./index { Index }
 import ./knowledge { Knowledge }
 import ./meaning { Answers, are_questions_in_order, is_open, is_put_off, outranks }
+import ./supposing { Supposition }
 
 // A suggested pair's place in a queue. Higher scores come first, and then lower ids.
 data Rank { flipped_score: Int, pair: Pair }
@@ -200,6 +201,23 @@ fn merged(these: [Rank], those: [Rank]) -> List<Rank> {
   var ranks = these + those
   ranks.sort()
   ranks
+}
+
+// Returns the questions that a withdrawal would open, with those that would be put off last.
+pub fn Questions.reopened(self, then: Supposition) -> List<Question> {
+  var found = Set<Rank>()
+  for record in then.now.groups.members(then.withdrawn.first) {
+    for pair in @mentions.values(record) {
+      if then.is_open(pair) and not then.now.is_open(pair) {
+        found.add(rank_of(pair, @scores[pair]))
+      }
+    }
+  }
+
+  ranks = found.keys().sorted()
+  sooner = ranks.filter(rank => not then.is_put_off(rank.pair))
+  later = ranks.filter(rank => then.is_put_off(rank.pair))
+  (sooner + later).map(question_at)
 }
 
 // Adds a pair, or gives it a new score.

@@ -1,7 +1,7 @@
 // Short ways to write a test's records and answers.
 
 import ../sameplace { Survey }
-import ../src/answers { Answer, AnswerId, Link, Question, RecordId, Reply }
+import ../src/answers { Answer, AnswerId, Link, Question, RecordId, Reply, Sides }
 
 pub fn record(number: Int) -> RecordId { RecordId(u64(number)) }
 
@@ -22,5 +22,15 @@ pub fn link(id: Int, from: Int, reply: Reply, to: Int) -> Link {
 pub fn survey_of(answers: [Answer]) -> Survey {
   var survey = Survey.new()
   for answer in answers { survey.answer(answer) }
+  survey
+}
+
+pub fn sides(first: [Int], second: [Int]) -> Sides {
+  Sides { first: records(first), second: records(second) }
+}
+
+pub fn scored_survey(pairs: [Question], answers: [Answer]) -> Survey {
+  var survey = survey_of(answers)
+  survey.suggest(pairs)
   survey
 }

@@ -2,7 +2,9 @@
 // places, keeps those that the answers allow, and calls a pair settled if they all agree on it.
 
 import ../sameplace { Survey }
-import ../src/answers { Answer, AnswerId, Link, NoSuchAnswer, Question, RecordId, Relation, Reply }
+import ../src/answers {
+  Answer, AnswerId, Link, NoSuchAnswer, Preview, Question, RecordId, Relation, Reply, Sides,
+}
 import ./helpers { question, record, records, said }
 
 const record_count = 6
@@ -92,6 +94,27 @@ fn Model.open_questions(self) -> List<Question> {
     })
 }
 
+fn group_in(worlds: [World], member: RecordId) -> List<RecordId> {
+  List.filled_by(record_count, record).filter(other => relation_in(worlds, member, other) is :same)
+}
+
+fn Model.without(self, answer: Answer) -> Model {
+  Model { ..self, answers: @answers.filter(other => other != answer) }
+}
+
+fn Model.sides(self, answer: Answer) -> Sides? {
+  worlds = worlds_allowed_by(@without(answer).answers)
+  if answer.reply is :unsure { return none }
+  if relation_in(worlds, answer.first, answer.second) is not :unknown { return none }
+  Sides { first: group_in(worlds, answer.first), second: group_in(worlds, answer.second) }
+}
+
+fn Model.if_withdrawn(self, answer: Answer) -> Preview {
+  open_now = @open_questions()
+  reopened = @without(answer).open_questions().filter(pair => not open_now.has(pair))
+  Preview { sides: @sides(answer), reopened }
+}
+
 fn Model.choose_id(self, choice: u8) -> AnswerId? {
   if @answers.is_empty() { none } else { @answers[choice % @answers.size].id }
 }
@@ -113,6 +136,7 @@ fn withdraw(edit survey: Survey, edit model: Model, id: AnswerId) {
   if model.answers.find_where(answer => answer.id == id) is some(at) {
     expect survey.withdraw(id) == model.answers.remove(at)
   } else {
+    expect survey.if_withdrawn(id) fails NoSuchAnswer { id: unseen } and unseen == id
     expect survey.withdraw(id) fails NoSuchAnswer { id: missing } and missing == id
   }
 }
@@ -197,6 +221,9 @@ fn expect_agreement(survey: Survey, model: Model) {
   expect survey.answers() == model.answers
   expect survey.open_questions() == model.open_questions()
   expect survey.next_question() == model.open_questions().first()
+  for answer in model.answers {
+    expect survey.if_withdrawn(answer.id) == model.if_withdrawn(answer)
+  }
 
   worlds = worlds_allowed_by(model.answers)
   expect survey.doubts()

@@ -3,7 +3,7 @@
 
 import random
 import ../sameplace { Survey }
-import ../src/answers { Answer, Link, Question, RecordId, Reply }
+import ../src/answers { Answer, Link, Question, RecordId, Reply, Sides }
 import ./helpers { question, record, said, survey_of }
 
 const record_count = 24
@@ -82,6 +82,28 @@ test "a survey is like one that never had the answers that were withdrawn" (seed
     var fresh = survey_of(remaining)
     fresh.suggest(pairs)
     expect_alike(survey, fresh, record(rng.below(record_count)))
+  }
+}
+
+// Returns an answer's sides, from a survey that it has really been withdrawn from.
+fn sides_after(after: Survey, answer: Answer) -> Sides? {
+  if answer.reply is :unsure { return none }
+  if after.relation(answer.first, answer.second) is not :unknown { return none }
+  Sides { first: after.group(answer.first), second: after.group(answer.second) }
+}
+
+test "a preview shows what the withdrawal then does" (seed: u64) {
+  set_time_limit(120s)
+  var rng = random.new(seed), survey = Survey.new(), standing = List<Answer>()
+  survey.suggest(draw_pairs(edit rng) + draw_pairs(edit rng))
+  for _ in 0..step_count {
+    take_step(edit survey, edit standing, draw_answer(edit rng))
+    answer = rng.choice(standing) else continue
+    (preview, open_before) = (survey.if_withdrawn(answer.id), survey.open_questions())
+    var after = copy survey
+    _ = after.withdraw(answer.id)
+    expect preview.sides == sides_after(after, answer)
+    expect preview.reopened == after.open_questions().filter(pair => not open_before.has(pair))
   }
 }
 
