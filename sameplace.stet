@@ -10,6 +10,7 @@ part src/history, src/worlds
 
 import ./src/answers {
   Answer, AnswerId, Link, NoSuchAnswer, Pair, Preview, Question, RecordId, Refusal, Relation,
+  Suspect,
 }
 import ./src/joining
 import ./src/knowledge { Knowledge }
@@ -21,6 +22,7 @@ import ./src/meaning {
 import ./src/questions { Questions }
 import ./src/searching
 import ./src/supposing { Supposition }
+import ./src/suspects
 
 // What's known about a survey's records, and what's left to ask.
 pub type Survey { knowledge: Knowledge, questions: Questions }
@@ -240,6 +242,15 @@ export fn Survey.if_withdrawn(self, id: AnswerId) -> Preview fails NoSuchAnswer 
   answer = @knowledge.book.answers.get(id) else fail NoSuchAnswer { id }
   then = Supposition.new(@knowledge, answer)
   Preview { sides: then.sides(), reopened: @questions.reopened(then) }
+}
+
+// Returns the answers that stand alone, and have more pairs across their sides against them than
+// for them. A suggested pair looks like one place if its score is at least `likely`. The greatest
+// lead comes first, and then the lower id. It's only a report, and changes nothing.
+export fn Survey.suspects(self, likely: Int) -> List<Suspect> {
+  claim never panics
+
+  suspects.find(@knowledge, @questions, likely)
 }
 
 // Returns the answers that stand, in order of id.
