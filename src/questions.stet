@@ -115,6 +115,9 @@ pub fn Questions.new() -> Questions {
   }
 }
 
+// Returns the suggested pairs that have this record.
+pub fn Questions.pairs_with(self, record: RecordId) -> List<Pair> { @mentions.values(record) }
+
 // Returns the question at the front. It's only sure to be the one to ask after `advance`.
 pub fn Questions.first(self) -> Question? {
   claim if result is some(question) { @is_suggested(question) }

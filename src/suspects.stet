@@ -1,6 +1,7 @@
 // Finds the answers that stand alone, and that most of the scores across their sides disagree with.
 
 import ./answers { Answer, Pair, Suspect }
+import ./cuts
 import ./filing { heading_for }
 import ./groups { Groups }
 import ./knowledge { Knowledge }
@@ -11,6 +12,10 @@ pub fn find(knowledge: Knowledge, questions: Questions, likely: Int) -> List<Sus
   between = count_between_groups(knowledge.groups, questions.scores, likely)
   var suspects =
     knowledge.book.all().filter_map(answer => weigh_difference(knowledge, between, answer))
+
+  for group in knowledge.groups.merged() {
+    suspects += cuts.weigh_group(group[0], knowledge, questions, likely)
+  }
 
   suspects.retain(suspect => suspect.pairs_against > suspect.pairs_for)
   suspects.sorted_by(suspect => (suspect.pairs_for - suspect.pairs_against, suspect.answer.id))

@@ -34,3 +34,12 @@ pub fn scored_survey(pairs: [Question], answers: [Answer]) -> Survey {
   survey.suggest(pairs)
   survey
 }
+
+// Answer 3 joins two pairs of records that mostly score as different places.
+pub fn two_joined_places() -> Survey {
+  scored_survey(
+    [question(1, 2, 90), question(3, 4, 90), question(2, 3, 70)]
+      + [question(2, 4, 40), question(1, 3, 30), question(1, 4, 20)],
+    [said(1, 1, :same, 2), said(2, 3, :same, 4), said(3, 3, :same, 2)],
+  )
+}

@@ -4,6 +4,7 @@
 import ../sameplace { Survey }
 import ../src/answers {
   Answer, AnswerId, Link, NoSuchAnswer, Preview, Question, RecordId, Relation, Reply, Sides,
+  Suspect,
 }
 import ./helpers { question, record, records, said }
 
@@ -113,6 +114,22 @@ fn Model.if_withdrawn(self, answer: Answer) -> Preview {
   open_now = @open_questions()
   reopened = @without(answer).open_questions().filter(pair => not open_now.has(pair))
   Preview { sides: @sides(answer), reopened }
+}
+
+fn Model.suspects(self, likely: Int) -> List<Suspect> {
+  var suspects = List<Suspect>()
+  for answer in @answers {
+    sides = @sides(answer) else continue
+    across = @suggested.filter(
+      pair => [sides.first, sides.second].all(side => side.has(pair.first) or side.has(pair.second))
+    )
+    pairs_for = across.count(pair => (pair.score >= likely) == (answer.reply is :same))
+    pairs_against = across.size - pairs_for
+    if pairs_against > pairs_for { suspects.push(Suspect { answer, pairs_against, pairs_for }) }
+  }
+
+  // The answers are in order of id, and the sort is stable.
+  suspects.sorted_by(suspect => suspect.pairs_for - suspect.pairs_against)
 }
 
 fn Model.choose_id(self, choice: u8) -> AnswerId? {
@@ -246,7 +263,11 @@ fn expect_agreement(survey: Survey, model: Model) {
   }
 }
 
-test "a survey agrees with the model after every step" (steps: List<Step>, starts_full: Bool) {
+test "a survey agrees with the model after every step" (
+  steps: List<Step>,
+  starts_full: Bool,
+  likely: Int,
+) {
   var survey = Survey.new(), model = Model {}
 
   // Generated steps seldom suggest most of the pairs.
@@ -261,5 +282,8 @@ test "a survey agrees with the model after every step" (steps: List<Step>, start
     take_step(edit survey, edit model, step)
     expect_agreement(survey, model)
     expect_good_chains(survey, model)
+
+    // 2 is in the middle of a full start's scores.
+    for each in [likely, 2] { expect survey.suspects(each) == model.suspects(each) }
   }
 }

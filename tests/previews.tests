@@ -1,23 +1,14 @@
 import ../sameplace { Survey }
 import ../src/answers { AnswerId, NoSuchAnswer, Preview, Question, Sides }
-import ./helpers { question, records, said, scored_survey, sides }
+import ./helpers { question, records, said, scored_survey, sides, two_joined_places }
 
 fn expect_preview(survey: Survey, id: u64, parts: Sides?, reopened: [Question]) {
   expect survey.if_withdrawn(AnswerId(id)) == Preview { sides: parts, reopened }
 }
 
-const across = [question(2, 3, 70), question(2, 4, 40), question(1, 3, 30), question(1, 4, 20)]
-
-fn two_joined_places() -> Survey {
-  scored_survey([question(1, 2, 90), question(3, 4, 90)] + across, [
-    said(1, 1, :same, 2),
-    said(2, 3, :same, 4),
-    said(3, 3, :same, 2),
-  ])
-}
-
 test "a preview changes nothing, and the withdrawal opens the pairs that it showed" {
   var survey = two_joined_places()
+  across = [question(2, 3, 70), question(2, 4, 40), question(1, 3, 30), question(1, 4, 20)]
   expect_preview(survey, 3, sides([3, 4], [1, 2]), across)
   expect survey.groups() == [records([1, 2, 3, 4])] and survey.open_questions().is_empty()
 

@@ -3,7 +3,7 @@
 
 import random
 import ../sameplace { Survey }
-import ../src/answers { Answer, Link, Question, RecordId, Reply, Sides }
+import ../src/answers { Answer, Link, Pair, Question, RecordId, Reply, Sides, Suspect }
 import ./helpers { question, record, said, survey_of }
 
 const record_count = 24
@@ -57,6 +57,7 @@ fn expect_alike(survey: Survey, other: Survey, chosen: RecordId) {
   expect survey.next_question() == other.next_question()
   expect survey.open_questions() == other.open_questions()
   expect survey.doubts() == other.doubts()
+  expect survey.suspects(2) == other.suspects(2)
   expect survey.group(chosen) == other.group(chosen)
   expect survey.different_from(chosen) == other.different_from(chosen)
   for start in List.filled_by(record_count, record) {
@@ -104,6 +105,37 @@ test "a preview shows what the withdrawal then does" (seed: u64) {
     _ = after.withdraw(answer.id)
     expect preview.sides == sides_after(after, answer)
     expect preview.reopened == after.open_questions().filter(pair => not open_before.has(pair))
+  }
+}
+
+// Finds the suspects by really withdrawing each answer.
+fn plain_suspects(survey: Survey, pairs: [Question], likely: Int) -> List<Suspect> {
+  scores = Map.of(pairs, pair => (Pair(pair.first, pair.second), pair.score))
+  var suspects = List<Suspect>(), changing = copy survey
+  for answer in survey.answers() {
+    _ = changing.withdraw(answer.id)
+    found = sides_after(changing, answer)
+    changing.answer(answer)
+
+    sides = found else continue
+    across = sides.first.flat_map(a => sides.second.filter_map(b => scores.get(Pair(a, b))))
+    pairs_for = across.count(score => (score >= likely) == (answer.reply is :same))
+    pairs_against = across.size - pairs_for
+    if pairs_against > pairs_for { suspects.push(Suspect { answer, pairs_against, pairs_for }) }
+  }
+
+  suspects.sorted_by(suspect => suspect.pairs_for - suspect.pairs_against)
+}
+
+test "the suspects are those that withdrawing each answer finds" (seed: u64) {
+  set_time_limit(120s)
+  var rng = random.new(seed), survey = Survey.new(), standing = List<Answer>()
+  pairs = draw_pairs(edit rng) + draw_pairs(edit rng)
+  survey.suggest(pairs)
+  for _ in 0..step_count {
+    take_step(edit survey, edit standing, draw_answer(edit rng))
+    likely = rng.below(6)
+    expect survey.suspects(likely) == plain_suspects(survey, pairs, likely)
   }
 }
 

@@ -1,10 +1,52 @@
 import ../sameplace { Survey }
-import ../src/answers { Suspect }
-import ./helpers { question, said, scored_survey }
+import ../src/answers { AnswerId, Suspect }
+import ./helpers { question, records, said, scored_survey, two_joined_places }
 
 // Returns each suspect's id, with the counts against it and for it.
 fn counts(survey: Survey, likely: Int) -> List<(Int, Int, Int)> {
   survey.suspects(likely).map(each => (Int(each.answer.id), each.pairs_against, each.pairs_for))
+}
+
+test "a wrong merge leads the list, and stands until it's withdrawn" {
+  var survey = two_joined_places()
+  expect counts(survey, 60) == [(3, 3, 1), (1, 2, 1), (2, 2, 1)]
+  expect survey.suspects(60)[0].answer == said(3, 3, :same, 2)
+  expect survey.groups() == [records([1, 2, 3, 4])] and survey.open_questions().is_empty()
+
+  _ = survey.withdraw(AnswerId(3))
+  expect survey.suspects(60).is_empty()
+}
+
+test "a pair looks like one place if its latest score is at least likely" {
+  var survey = two_joined_places()
+  expect survey.suspects(41) == survey.suspects(60)
+  expect counts(survey, 40) == [(1, 2, 1)]
+  expect survey.suspects(Int.min_value()).is_empty()
+  expect counts(survey, Int.max_value()) == [(3, 4, 0), (1, 3, 0), (2, 3, 0)]
+
+  survey.suggest([question(3, 1, 60)])
+  expect counts(survey, 60) == [(2, 2, 1)]
+}
+
+test "an answer that's given again, or is on a ring, is no suspect" {
+  var survey = two_joined_places()
+  survey.answer(said(4, 2, :same, 3))
+  expect counts(survey, 60) == [(1, 2, 1), (2, 2, 1)]
+
+  _ = survey.withdraw(AnswerId(3))
+  expect counts(survey, 60) == [(4, 3, 1), (1, 2, 1), (2, 2, 1)]
+
+  survey.answer(said(5, 1, :same, 4))
+  expect survey.suspects(60).is_empty()
+}
+
+test "pairs with other groups don't count for or against a merge" {
+  survey = scored_survey(
+    [question(1, 3, 90), question(2, 3, 80), question(5, 6, 70), question(1, 2, 50)],
+    [said(1, 1, :same, 2), said(2, 2, :different, 3), said(3, 1, :same, 4), said(4, 4, :unsure, 3)],
+  )
+
+  expect counts(survey, 60) == [(2, 2, 0), (1, 1, 0)]
 }
 
 test "a difference is a suspect until another backs it, and a pair that's in doubt counts" {
