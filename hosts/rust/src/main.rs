@@ -5,13 +5,18 @@ mod records;
 use records::describe;
 use std::error::Error;
 use std::io::{self, BufRead};
-use stet_sameplace::{stet, Answer, AnswerId, Link, RecordId, Refusal, Relation, Reply, Survey};
+use stet_sameplace::{
+    stet, Answer, AnswerId, Link, Preview, RecordId, Refusal, Relation, Reply, Survey, Suspect,
+};
 
 type Result<T> = std::result::Result<T, Box<dyn Error>>;
 
 const HELP: &str = "\
 Answer with same, different or unsure (s, d or u). Add two record numbers to answer about any pair.
-You can also type: why A B, withdraw N, groups, quit.";
+You can also type: why A B, check SCORE, preview N, withdraw N, groups, quit.";
+const CHECK_NEEDS: &str =
+    "check needs a whole number: the lowest score that looks like one place, as in check 70.";
+const PREVIEW_NEEDS: &str = "preview needs the number of an answer, as in preview 3.";
 
 fn main() -> Result<()> {
     let mut session = Session { survey: Survey::new()?, answers_given: 0 };
@@ -56,6 +61,8 @@ impl Session {
         match *words {
             ["groups"] => self.print_groups(),
             ["why", a, b] => self.explain(parse_record(a)?, parse_record(b)?),
+            ["check", score] => self.check(score.parse().or(Err(CHECK_NEEDS))?),
+            ["preview", number] => self.preview(AnswerId(number.parse().or(Err(PREVIEW_NEEDS))?)),
             ["withdraw", number] => {
                 let answer = self.survey.withdraw(AnswerId(number.parse()?))?;
                 println!("Withdrew answer {}.", answer.id.0);
@@ -99,12 +106,56 @@ impl Session {
         Ok(())
     }
 
+    fn check(&self, likely: i64) -> Result<()> {
+        let suspects = self.survey.suspects(likely)?;
+        if suspects.is_empty() {
+            println!("There are no suspects.");
+            return Ok(());
+        }
+        println!("Suspects. Withdraw one that's wrong, and give one that's right again.");
+        for Suspect { answer, pairs_against, pairs_for } in suspects {
+            let reply = if answer.reply == Reply::Same { "same" } else { "different" };
+            let (first, second) = (describe(answer.first), describe(answer.second));
+            println!(
+                "  answer {}: {first} and {second}, {reply}: {pairs_against} against, {pairs_for} for",
+                answer.id.0
+            );
+        }
+        Ok(())
+    }
+
+    fn preview(&self, id: AnswerId) -> Result<()> {
+        let Preview { sides, reopened } = self.survey.if_withdrawn(id)?;
+        if sides.is_none() && reopened.is_empty() {
+            // Pairs that an "unsure" answer put off might still be asked sooner.
+            println!(
+                "Nothing would change in the groups, the differences or which pairs are open."
+            );
+            return Ok(());
+        }
+        if let Some(sides) = sides {
+            println!("Without answer {}, nothing would settle these two sides:", id.0);
+            print_group(&sides.first);
+            print_group(&sides.second);
+        }
+        println!("Pairs that would reopen: {}", reopened.len());
+        for pair in reopened {
+            println!(
+                "  {} and {}, score {}",
+                describe(pair.first),
+                describe(pair.second),
+                pair.score
+            );
+        }
+        Ok(())
+    }
+
     fn print_groups(&self) -> Result<()> {
         println!("Groups:");
         for record in records::ids() {
             let group = self.survey.group(record)?;
             if group[0] == record {
-                println!("  {}", group.into_iter().map(describe).collect::<Vec<_>>().join(", "));
+                print_group(&group);
             }
         }
         for doubt in self.survey.doubts()? {
@@ -128,6 +179,10 @@ fn print_put_off(doubts: &[Answer]) {
         numbers.join(", ")
     );
     println!("Only put-off pairs are left, so you may want to quit.");
+}
+
+fn print_group(group: &[RecordId]) {
+    println!("  {}", group.iter().copied().map(describe).collect::<Vec<_>>().join(", "));
 }
 
 fn print_chain(chain: &[Link]) {

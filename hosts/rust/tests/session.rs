@@ -37,6 +37,40 @@ fn a_put_off_pair_is_asked_last_with_the_numbers_of_its_doubts() {
 }
 
 #[test]
+fn one_suspect_is_previewed_and_withdrawn_and_another_is_given_again() {
+    let typed = "s\ns\ns\nd\ns\ns\ns\ncheck 60\npreview 7\nwithdraw 7\nd\ndifferent 2 4\n\
+                 preview 4\ncheck 60\n";
+    assert_eq!(run(typed), include_str!("checking.txt"));
+}
+
+#[test]
+fn a_preview_may_have_only_pairs_or_only_sides() {
+    let printed = run("u\npreview 1\nsame 9 1\npreview 2\n");
+    assert!(printed.contains(
+        "\nPairs that would reopen: 1\n  #2 Ballybeg (1838 map) and #3 Ballibegg (1659 census), score 100\n"
+    ));
+    assert!(printed.contains(
+        "two sides:\n  #9 Kilmore (1838 map)\n  #1 An Baile Beag (local speaker)\n\
+         Pairs that would reopen: 0\n"
+    ));
+    assert_eq!(printed.matches("two sides:").count(), 1);
+}
+
+#[test]
+fn check_and_preview_say_what_they_need() {
+    for (typed, message) in [
+        ("check high", "check needs a whole number"),
+        ("check 0.5", "check needs a whole number"),
+        ("check -5", "There are no suspects."),
+        ("preview last", "preview needs the number of an answer"),
+        ("preview -1", "preview needs the number of an answer"),
+        ("preview 1", "there's no answer 1 to withdraw"),
+    ] {
+        assert!(run(typed).contains(message), "{typed}");
+    }
+}
+
+#[test]
 fn bad_input_changes_nothing() {
     let printed = run("\nyes\nsame 1 10\nwhy x 1\nwithdraw 1\nwithdraw x\ndifferent 1 1\n");
     for message in ["no record 10.", "no record x.", "no answer 1 to", "differ from itself"] {
@@ -55,7 +89,8 @@ fn half_of_an_accented_letter_loses_no_answers() {
 
 /// Draws a line of commands' words, numbers and any bytes at all.
 fn draw_line(state: &mut u64) -> Vec<u8> {
-    let words = "s d u same why withdraw groups 0 1 2 9 10 #3 -1 18446744073709551616 Mór";
+    let words =
+        "s d u same why check preview withdraw groups 0 1 2 9 10 #3 -1 18446744073709551616 Mór";
     let words: Vec<&str> = words.split(' ').collect();
     let mut below = |limit: usize| {
         *state = state.wrapping_mul(6364136223846793005).wrapping_add(1442695040888963407);
