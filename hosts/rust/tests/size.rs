@@ -1,7 +1,7 @@
 //! Runs surveys of a national size, and of awkward shapes. Use --nocapture to see the times.
 
 use std::time::Instant;
-use stet_sameplace::{Answer, AnswerId, Question, RecordId, Relation, Reply, Survey};
+use stet_sameplace::{Answer, AnswerId, Question, RecordId, Relation, Reply, Sides, Survey};
 
 fn timed<T>(what: &str, work: impl FnOnce() -> T) -> T {
     let start = Instant::now();
@@ -111,6 +111,107 @@ fn records_that_nobody_can_place_hold_up_no_useful_question() {
     assert!(survey.groups().unwrap() == truth);
 }
 
+/// Asks until nothing is left, with answers' ids from `first_id`. Returns how many it asked.
+fn ask_all(survey: &mut Survey, first_id: u64, mut slips: impl FnMut() -> bool) -> u64 {
+    let mut asked = 0;
+    while let Some(Question { first, second, .. }) = survey.next_question().unwrap() {
+        let same = is_one_place(first.0, second.0) != slips();
+        let reply = if same { Reply::Same } else { Reply::Different };
+        say(survey, first_id + asked, first.0, reply, second.0);
+        asked += 1;
+    }
+    asked
+}
+
+fn is_slip(answer: &Answer) -> bool {
+    is_one_place(answer.first.0, answer.second.0) != (answer.reply == Reply::Same)
+}
+
+fn count_wrong_places(survey: &Survey, records: u64) -> usize {
+    let ids: Vec<RecordId> = (0..records).map(RecordId).collect();
+    let places = ids.chunks(RECORDS_PER_PLACE as usize);
+    places.filter(|&place| survey.group(place[0]).unwrap() != place).count()
+}
+
+#[test]
+fn a_round_of_checking_mends_most_places_in_a_national_survey() {
+    let records = 300_000;
+    let mut survey = Survey::new().unwrap();
+    survey.suggest(&noisy_pairs(records)).unwrap();
+    let mut state = 2u64;
+    let asked = ask_all(&mut survey, 0, || {
+        state = state.wrapping_mul(6364136223846793005).wrapping_add(1442695040888963407);
+        (state >> 33) % 50 == 0
+    });
+    let slips = survey.answers().unwrap().into_iter().filter(is_slip).count();
+    let wrong_before = count_wrong_places(&survey, records);
+
+    let suspects = timed("find suspects, with 2% wrong", || survey.suspects(450).unwrap());
+    timed(&format!("preview {} suspects", suspects.len()), || {
+        for suspect in &suspects {
+            let preview = survey.if_withdrawn(suspect.answer.id).unwrap();
+
+            // Nothing is in doubt, so every pair across the sides would reopen.
+            let Sides { first, second } = preview.sides.unwrap();
+            let touches = |side: &[RecordId], pair: &Question| {
+                side.contains(&pair.first) || side.contains(&pair.second)
+            };
+            let across =
+                preview.reopened.iter().filter(|q| touches(&first, q) && touches(&second, q));
+            assert_eq!(across.count() as i64, suspect.pairs_against + suspect.pairs_for);
+        }
+    });
+
+    let found: Vec<Answer> = suspects.iter().map(|each| each.answer).filter(is_slip).collect();
+    timed(&format!("withdraw {} slips", found.len()), || {
+        for slip in &found {
+            survey.withdraw(slip.id).unwrap();
+        }
+    });
+    let asked_again = ask_all(&mut survey, asked, || false);
+    let wrong_after = count_wrong_places(&survey, records);
+    println!(
+        "{slips} of {asked} answers slipped. {asked_again} more questions left {wrong_after} \
+         places wrong, of {wrong_before}"
+    );
+    assert!(wrong_after < wrong_before / 2);
+}
+
+#[test]
+fn a_large_group_with_every_pair_suggested_is_checked() {
+    let size = 1_000;
+    let pair = |a, b| Question { first: RecordId(a), second: RecordId(b), score: 10 };
+    let pairs: Vec<Question> = (0..size).flat_map(|b| (0..b).map(move |a| pair(a, b))).collect();
+    let mut survey = Survey::new().unwrap();
+    survey.suggest(&pairs).unwrap();
+    (1..size).for_each(|n| say(&mut survey, n, n - 1, Reply::Same, n));
+
+    // The group is one chain, so answer n has n records on its first side.
+    let suspects = timed("check a group of 1,000", || survey.suspects(60).unwrap());
+    assert_eq!(suspects.len() as u64, size - 1);
+    assert_eq!(
+        suspects[..3].iter().map(|each| each.answer.id.0).collect::<Vec<_>>(),
+        [500, 499, 501]
+    );
+    for suspect in suspects {
+        let n = suspect.answer.id.0;
+        assert_eq!((suspect.pairs_against as u64, suspect.pairs_for), (n * (size - n), 0));
+    }
+
+    for id in [AnswerId(1), AnswerId(500)] {
+        let preview = timed("preview a split of it", || survey.if_withdrawn(id).unwrap());
+        let answer = timed("make that split", || survey.withdraw(id).unwrap());
+        assert!(preview.reopened == survey.open_questions().unwrap());
+        survey.answer(&answer).unwrap();
+    }
+
+    // With every pair answered too, no answer stands alone.
+    for (id, pair) in (size..).zip(&pairs) {
+        say(&mut survey, id, pair.first.0, Reply::Same, pair.second.0);
+    }
+    assert!(timed("check it with every pair answered", || survey.suspects(60).unwrap()).is_empty());
+}
+
 #[test]
 fn one_doubt_puts_off_every_pair_across_two_large_groups() {
     let size = 500;
@@ -143,9 +244,17 @@ fn one_long_chain_is_explained_and_split() {
     let chain = timed("explain it", || survey.explain(RecordId(0), RecordId(last)).unwrap());
     assert!(chain.unwrap().iter().map(|link| link.answer.0).eq(0..last));
 
+    // The one pair is across every link.
+    survey.suggest(&[Question { first: RecordId(0), second: RecordId(last), score: 10 }]).unwrap();
+    let suspects = timed("check it", || survey.suspects(60).unwrap());
+    assert!(suspects.iter().map(|suspect| suspect.answer.id.0).eq(0..last));
+
+    let preview = timed("preview its split", || survey.if_withdrawn(AnswerId(49_999)).unwrap());
     timed("split it", || survey.withdraw(AnswerId(49_999)).unwrap());
     let sizes: Vec<usize> = survey.groups().unwrap().iter().map(Vec::len).collect();
     assert_eq!(sizes, [50_000, 50_001]);
+    let Sides { first, second } = preview.sides.unwrap();
+    assert!(survey.groups().unwrap() == [first, second]);
 }
 
 #[test]
@@ -161,4 +270,11 @@ fn a_record_with_many_differences_is_merged_often() {
         }
     });
     assert_eq!(survey.different_from(RecordId(2 * count)).unwrap().len() as u64, count);
+
+    assert!(timed("check the hub", || survey.suspects(60).unwrap()).is_empty());
+    for id in [AnswerId(1), AnswerId(2 * count)] {
+        let preview = timed("preview one of its answers", || survey.if_withdrawn(id).unwrap());
+        let answer = timed("withdraw that answer", || survey.withdraw(id).unwrap());
+        assert_eq!(preview.sides.unwrap().second, [answer.second]);
+    }
 }
