@@ -6,7 +6,7 @@ must only panic explicitly
 must terminate
 must be proved
 
-part src/history, src/worlds
+part src/foresight, src/history, src/worlds
 
 import ./src/answers {
   Answer, AnswerId, Link, NoSuchAnswer, Pair, Preview, Question, RecordId, Refusal, Relation,
@@ -17,7 +17,8 @@ import ./src/knowledge { Knowledge }
 import ./src/meaning {
   Answers, Path, are_answers_in_order, are_apart, are_groups_in_order, are_joined,
   are_questions_in_order, are_records_in_order, is_about, is_added, is_asked_before, is_best_chain,
-  is_between, is_open, is_path, is_put_off, is_whole_group, rule_out,
+  is_between, is_open, is_path, is_put_off, is_whole_group, rule_out, is_group_of, stands_alone,
+  without,
 }
 import ./src/questions { Questions }
 import ./src/searching
@@ -237,7 +238,28 @@ export fn Survey.withdraw(edit self, id: AnswerId) -> Answer fails NoSuchAnswer 
 // Shows what withdrawing an answer would do, and changes nothing. A "same" or "different" answer
 // stands alone if its records would be unknown to each other without it, and only then has sides.
 export fn Survey.if_withdrawn(self, id: AnswerId) -> Preview fails NoSuchAnswer {
+  spec rest = without(@standing(), id)
+
   claim never panics
+  claim fails == not @standing().has(id)
+  claim if fails NoSuchAnswer { id: missing } { missing == id }
+
+  claim if succeeds and @standing().get(id) is some(answer) {
+    (result.sides is not none) == stands_alone(@standing(), answer)
+      and if result.sides is some(sides) {
+        is_group_of(rest, sides.first, answer.first)
+          and is_group_of(rest, sides.second, answer.second)
+      }
+  }
+
+  claim if succeeds {
+    are_questions_in_order(rest, result.reopened) and every question: Question {
+      result.reopened.has(question)
+        == (@questions.is_suggested(question)
+          and is_open(rest, question.first, question.second)
+          and not is_open(@standing(), question.first, question.second))
+    }
+  }
 
   answer = @knowledge.book.answers.get(id) else fail NoSuchAnswer { id }
   then = Supposition.new(@knowledge, answer)

@@ -73,7 +73,13 @@ pub fn Book.has_doubt(self, pair: Pair) -> Bool {
 }
 
 // The same, but leaves out the answer that has this id.
-pub fn Book.has_other_doubt(self, pair: Pair, id: AnswerId) -> Bool { @doubts.has_other(pair, id) }
+pub fn Book.has_other_doubt(self, pair: Pair, id: AnswerId) -> Bool {
+  claim result == any _, answer in @answers {
+    answer.id != id and answer.reply is :unsure and Pair(answer.first, answer.second) == pair
+  }
+
+  @doubts.has_other(pair, id)
+}
 
 pub fn Book.add(edit self, answer: Answer) {
   proved require not @answers.has(answer.id)

@@ -86,6 +86,58 @@ pub proof fn doubts_between_ignore_history(one: Survey, other: Survey, a: Record
   same_members_sorted(these, those, (x, y) => x.id < y.id)
 }
 
+pub proof fn previews_ignore_history(one: Survey, other: Survey, id: AnswerId) {
+  spec (these, those) = (without(one.standing(), id), without(other.standing(), id))
+
+  require are_alike(one, other), one.standing().has(id)
+
+  claim one.if_withdrawn(id) == other.if_withdrawn(id)
+
+  mean_the_same(one, other)
+  joining.equal_answers_mean_the_same(these, those)
+  (this, that) = (one.if_withdrawn(id), other.if_withdrawn(id))
+  answer = one.standing()[id]
+  prove other.standing().get(id) == answer
+  prove (this.sides is none) == (that.sides is none)
+  if this.sides is some(left) and that.sides is some(right) {
+    record_has_one_group(these, those, left.first, right.first, answer.first)
+    record_has_one_group(these, those, left.second, right.second, answer.second)
+  }
+
+  prove every question: Question { this.reopened.has(question) == that.reopened.has(question) }
+  questions_have_one_order(these, those, this.reopened, that.reopened)
+}
+
+proof fn record_has_one_group(
+  these: Answers,
+  those: Answers,
+  one: [RecordId],
+  other: [RecordId],
+  record: RecordId,
+) {
+  require every id: AnswerId { these.get(id) == those.get(id) }
+  require is_group_of(these, one, record), is_group_of(those, other, record)
+  claim one == other
+
+  joining.equal_answers_mean_the_same(these, those)
+  same_members_sorted(one, other, (a, b) => a < b)
+}
+
+proof fn questions_have_one_order(
+  these: Answers,
+  those: Answers,
+  one: [Question],
+  other: [Question],
+) {
+  require every id: AnswerId { these.get(id) == those.get(id) }
+  require are_questions_in_order(these, one), are_questions_in_order(those, other)
+  require every question: Question { one.has(question) == other.has(question) }
+  claim one == other
+
+  joining.equal_answers_mean_the_same(these, those)
+  same_members_sorted(one, other, (a, b) => is_asked_before(these, a, b))
+}
+
 pub proof fn groups_ignore_history(one: Survey, other: Survey, record: RecordId) {
   require are_alike(one, other)
   claim one.group(record) == other.group(record)

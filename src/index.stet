@@ -22,7 +22,11 @@ pub fn Index.count(self, key: K) -> Size {
 
 // Says whether a key has any value but this one.
 pub fn Index.has_other(self, key: K, value: V) -> Bool {
+  claim result == any other: V { other != value and @has(key, other) }
+
   set = @sets.get(key) else return false
+  prove @has(key, set.key_at(0))
+  prove if set.size > 1 { @has(key, set.key_at(1)) and set.key_at(0) != set.key_at(1) }
   set.size > 1 or not set.has(value)
 }
 

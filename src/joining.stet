@@ -1,8 +1,10 @@
 // Lemmas that tie the groups to the chains of "same" answers. None of this is ever run.
 
-import ./answers { Answer, RecordId }
+import ./answers { Answer, AnswerId, RecordId }
 import ./groups { Groups }
-import ./meaning { Answers, Path, are_joined, is_added, is_open, is_path, is_put_off, was_said }
+import ./meaning {
+  Answers, Path, are_apart, are_joined, is_added, is_open, is_path, is_put_off, was_said,
+}
 
 // Records that were said to be the same are in one group.
 pub spec fn follows_answers(groups: Groups, answers: Answers) -> Bool {
@@ -76,6 +78,27 @@ pub proof fn joined_are_together(groups: Groups, answers: Answers, a: RecordId, 
   }
 }
 
+// No chain leads out of a set of records, if no "same" answer does.
+pub proof fn joined_stay_inside(
+  answers: Answers,
+  is_inside: fn(RecordId) -> Bool,
+  a: RecordId,
+  b: RecordId,
+) {
+  require every _, answer in answers {
+    if answer.reply is :same { is_inside(answer.first) == is_inside(answer.second) }
+  }
+
+  require are_joined(answers, a, b)
+  claim is_inside(a) == is_inside(b)
+
+  prove every path: Path {
+    if is_path(answers, path.records, a, b) { is_inside(a) == is_inside(b) }
+  } by {
+    prove every at in 0..path.records.size { is_inside(path.records[at]) == is_inside(a) }
+  }
+}
+
 // Two records stay joined if the "same" answers within their group all still stand.
 pub proof fn stay_joined(
   groups: Groups,
@@ -99,6 +122,39 @@ pub proof fn stay_joined(
     } by {
       path_stays_in_group(groups, before, path.records, a, b, at)
     }
+  }
+}
+
+proof fn joined_in_both(these: Answers, those: Answers, a: RecordId, b: RecordId) {
+  require every id: AnswerId { these.get(id) == those.get(id) }, are_joined(these, a, b)
+  claim are_joined(those, a, b)
+
+  prove every path: Path {
+    if is_path(these, path.records, a, b) { are_joined(those, a, b) }
+  } by {
+    path_joins(those, path, a, b)
+  }
+}
+
+// What the answers mean doesn't depend on their order in the map.
+pub proof fn equal_answers_mean_the_same(these: Answers, those: Answers) {
+  require every id: AnswerId { these.get(id) == those.get(id) }
+
+  claim every a: RecordId, b: RecordId { are_joined(these, a, b) == are_joined(those, a, b) }
+  claim every a: RecordId, b: RecordId { are_apart(these, a, b) == are_apart(those, a, b) }
+  claim every a: RecordId, b: RecordId { is_open(these, a, b) == is_open(those, a, b) }
+  claim every a: RecordId, b: RecordId { is_put_off(these, a, b) == is_put_off(those, a, b) }
+
+  prove every a: RecordId, b: RecordId {
+    if are_joined(these, a, b) { are_joined(those, a, b) }
+  } by {
+    joined_in_both(these, those, a, b)
+  }
+
+  prove every a: RecordId, b: RecordId {
+    if are_joined(those, a, b) { are_joined(these, a, b) }
+  } by {
+    joined_in_both(those, these, a, b)
   }
 }
 

@@ -91,6 +91,20 @@ pub spec fn without(answers: Answers, id: AnswerId) -> Answers {
   rest
 }
 
+// The answer says "same" or "different", and its records would be unknown to each other without it.
+pub spec fn stands_alone(answers: Answers, answer: Answer) -> Bool {
+  rest = without(answers, answer.id)
+  answer.reply is not :unsure
+    and not are_joined(rest, answer.first, answer.second)
+    and not are_apart(rest, answer.first, answer.second)
+}
+
+// The list is the record's whole group, in order of id.
+pub spec fn is_group_of(answers: Answers, group: [RecordId], record: RecordId) -> Bool {
+  are_records_in_order(group)
+    and every other: RecordId { group.has(other) == are_joined(answers, record, other) }
+}
+
 // The links lead from a to b, and each is a "same" or "different" answer that stands.
 pub spec fn is_chain(answers: Answers, chain: [Link], a: RecordId, b: RecordId) -> Bool {
   (if chain.size == 0 { a == b } else { chain[0].from == a and chain[chain.size - 1].to == b })

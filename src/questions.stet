@@ -9,9 +9,10 @@
 import sorted { SortedMap }
 import ./answers { Pair, Question, RecordId }
 import ./index { Index }
+import ./joining
 import ./knowledge { Knowledge }
 import ./meaning { Answers, are_questions_in_order, is_open, is_put_off, outranks }
-import ./supposing { Supposition }
+import ./supposing { Supposition, is_near }
 
 // A suggested pair's place in a queue. Higher scores come first, and then lower ids.
 data Rank { flipped_score: Int, pair: Pair }
@@ -208,19 +209,89 @@ fn merged(these: [Rank], those: [Rank]) -> List<Rank> {
 
 // Returns the questions that a withdrawal would open, with those that would be put off last.
 pub fn Questions.reopened(self, then: Supposition) -> List<Question> {
+  claim every question: Question {
+    result.has(question)
+      == (@is_suggested(question)
+        and is_open(then.rest(), question.first, question.second)
+        and not is_open(then.now.book.answers, question.first, question.second))
+  }
+
+  claim are_questions_in_order(then.rest(), result)
+
+  ranks = @reopened_ranks(then).keys().sorted()
+  prove ranks.strictly_sorted((a, b) => a < b)
+  prove every rank in ranks {
+    then.is_put_off(rank.pair) == is_put_off(then.rest(), rank.pair.low, rank.pair.high)
+  }
+
+  sooner = ranks.filter(rank => not then.is_put_off(rank.pair))
+  later = ranks.filter(rank => then.is_put_off(rank.pair))
+  prove sooner.strictly_sorted((a, b) => a < b) and later.strictly_sorted((a, b) => a < b)
+  prove every rank in sooner { not is_put_off(then.rest(), rank.pair.low, rank.pair.high) }
+  prove every rank in later { is_put_off(then.rest(), rank.pair.low, rank.pair.high) }
+  ordered = sooner + later
+  prove every rank: Rank { ordered.has(rank) == ranks.has(rank) }
+  prove every pair, score in @scores {
+    if would_reopen(then, pair) { ordered.has(rank_of(pair, score)) }
+  }
+
+  prove every rank in ordered {
+    @is_suggested(question_at(rank)) and would_reopen(then, rank.pair)
+  }
+
+  ordered.map(question_at)
+}
+
+spec fn would_reopen(then: Supposition, pair: Pair) -> Bool {
+  is_open(then.rest(), pair.low, pair.high)
+    and not is_open(then.now.book.answers, pair.low, pair.high)
+}
+
+fn Questions.reopened_ranks(self, then: Supposition) -> Set<Rank> {
+  claim every rank: Rank {
+    result.has(rank)
+      == (@scores.get(rank.pair) == flip(rank.flipped_score) and would_reopen(then, rank.pair))
+  }
+
+  claim every rank in result {
+    is_near(then.now.groups, then.withdrawn, rank.pair.low, rank.pair.high)
+  }
+
+  proof joining.removing_opens_little(
+    then.now.groups,
+    then.now.book.answers,
+    then.withdrawn,
+    then.rest(),
+  )
+
   var found = Set<Rank>()
-  for record in then.now.groups.members(then.withdrawn.first) {
-    for pair in @mentions.values(record) {
+  members = then.now.groups.members(then.withdrawn.first)
+  for at, member in members {
+    invariant every rank: Rank {
+      found.has(rank)
+        == (@scores.get(rank.pair) == flip(rank.flipped_score)
+          and would_reopen(then, rank.pair)
+          and (members[..at].has(rank.pair.low) or members[..at].has(rank.pair.high)))
+    }
+
+    spec before = found
+    pairs = @mentions.values(member)
+    for index, pair in pairs {
+      invariant every rank: Rank {
+        found.has(rank)
+          == (before.has(rank)
+            or (@scores.get(rank.pair) == flip(rank.flipped_score)
+              and would_reopen(then, rank.pair)
+              and pairs[..index].has(rank.pair)))
+      }
+
       if then.is_open(pair) and not then.now.is_open(pair) {
         found.add(rank_of(pair, @scores[pair]))
       }
     }
   }
 
-  ranks = found.keys().sorted()
-  sooner = ranks.filter(rank => not then.is_put_off(rank.pair))
-  later = ranks.filter(rank => then.is_put_off(rank.pair))
-  (sooner + later).map(question_at)
+  found
 }
 
 // Adds a pair, or gives it a new score.
