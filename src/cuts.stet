@@ -65,7 +65,7 @@ pub fn weigh_group(
   )
 
   var weighed = List<Suspect>()
-  for link in reverse trees.spanning(knowledge.book, root) {
+  for link in reverse trees.spanning(knowledge, root) {
     cut = cuts.swap_remove(link.from) else panic("a part is only folded once")
     if cut.answers.size == 1 {
       answer = knowledge.book.answers[link.answer]

@@ -52,6 +52,32 @@ pub proof fn joined_through(answers: Answers, a: RecordId, x: RecordId, y: Recor
   }
 }
 
+pub proof fn joined_both_ways(answers: Answers, a: RecordId, b: RecordId) {
+  require are_joined(answers, a, b)
+  claim are_joined(answers, b, a)
+
+  prove every path: Path {
+    if is_path(answers, path.records, a, b) { are_joined(answers, b, a) }
+  } by {
+    path_joins(answers, Path { records: path.records.reversed() }, b, a)
+  }
+}
+
+// Two records that are joined to a third are joined to each other.
+pub proof fn joined_to_one(answers: Answers, a: RecordId, b: RecordId, third: RecordId) {
+  require are_joined(answers, a, third), are_joined(answers, b, third)
+  claim are_joined(answers, a, b)
+
+  joined_both_ways(answers, b, third)
+  prove every left: Path, right: Path {
+    if is_path(answers, left.records, a, third) and is_path(answers, right.records, third, b) {
+      are_joined(answers, a, b)
+    }
+  } by {
+    path_joins(answers, Path { records: left.records + right.records[1..] }, a, b)
+  }
+}
+
 proof fn path_stays_in_group(
   groups: Groups,
   answers: Answers,
