@@ -5,8 +5,12 @@
 // part is about to be folded by a link, that link's answer stands alone if no other answer crosses.
 // The part is then one of its sides.
 
-import ./answers { AnswerId, Pair, RecordId, Suspect }
+part cutting
+
+import ./answers { Answer, AnswerId, Link, Pair, RecordId, Suspect }
+import ./folding { crosses, head, spans }
 import ./knowledge { Knowledge }
+import ./meaning { Scores, count_across, is_between, is_weighed, stands_alone, without }
 import ./questions { Questions }
 import ./trees
 
@@ -20,6 +24,8 @@ type Cut {
 }
 
 fn Cut.around(record: RecordId, knowledge: Knowledge, questions: Questions, likely: Int) -> Cut {
+  claim result.is_of([], record, knowledge, questions.scores, likely)
+
   answers = knowledge.book.about_one(record)
     .filter(answer => answer.reply is :same and answer.first != answer.second)
   pairs = questions.pairs_with(record)
@@ -34,6 +40,8 @@ fn Cut.around(record: RecordId, knowledge: Knowledge, questions: Questions, like
 
 // Returns the cut of two parts together. What crossed both of their edges is now inside.
 fn Cut.joined(take self, take other: Cut) -> Cut {
+  claim result.is_joining(old self, old other)
+
   Cut {
     answers: in_only_one(take @answers, take other.answers),
     alike: in_only_one(take @alike, take other.alike),
@@ -43,8 +51,17 @@ fn Cut.joined(take self, take other: Cut) -> Cut {
 
 // It only goes through the smaller set. That's what keeps a long chain from taking quadratic time.
 fn in_only_one<T: Key + Plain>(take these: Set<T>, take those: Set<T>) -> Set<T> {
+  claim every item: T {
+    result.has(item) == ((old these).has(item) != (old those).has(item))
+  }
+
   if these.size < those.size { swap(edit these, edit those) }
+  spec larger = these
   for item in those {
+    invariant every each: T {
+      these.has(each) == (larger.has(each) != (those.has(each) and not _rest.has(each)))
+    }
+
     if not these.swap_remove(item) { these.add(item) }
   }
 
@@ -58,6 +75,17 @@ pub fn weigh_group(
   questions: Questions,
   likely: Int,
 ) -> List<Suspect> {
+  spec answers = knowledge.book.answers
+
+  claim every found in result { is_weighed(answers, questions.scores, likely, found) }
+  claim every _, answer in answers {
+    if answer.reply is :same
+        and knowledge.groups.are_together(root, answer.first)
+        and stands_alone(answers, answer) {
+      any found in result { found.answer == answer }
+    }
+  }
+
   // Each part's cut, under the member that's nearest to the root.
   var cuts = Map.of(
     knowledge.groups.members(root),
@@ -65,16 +93,54 @@ pub fn weigh_group(
   )
 
   var weighed = List<Suspect>()
-  for link in reverse trees.spanning(knowledge, root) {
-    cut = cuts.swap_remove(link.from) else panic("a part is only folded once")
+  links = trees.spanning(knowledge, root)
+  for at, link in reverse links {
+    invariant every part, cut in cuts {
+      cut.is_of(links[at..], part, knowledge, questions.scores, likely)
+    }
+
+    invariant every index in 0..at { cuts.has(links[index].from) and cuts.has(links[index].to) }
+    invariant every found in weighed { is_weighed(answers, questions.scores, likely, found) }
+    invariant every index in at..links.size {
+      if answers.get(links[index].answer) is some(answer) and stands_alone(answers, answer) {
+        any found in weighed { found.answer == answer }
+      }
+    }
+
+    answer = knowledge.book.answers[link.answer]
+    cut = cuts[link.from]
+    proof cut_weighs_answer(cut, links, at, root, answer, knowledge, questions.scores, likely)
     if cut.answers.size == 1 {
-      answer = knowledge.book.answers[link.answer]
       weighed.push(Suspect { answer, pairs_against: cut.unlike.size, pairs_for: cut.alike.size })
     }
 
-    nearer = cuts.swap_remove(link.to) else panic("a part is folded after those that lead to it")
-    cuts[link.to] = nearer.joined(cut)
+    spec before = cuts
+    fold(edit cuts, link)
+    proof folding_keeps_cuts(before, cuts, links, at, knowledge, questions.scores, likely)
+  }
+
+  prove every _, answer in answers {
+    if answer.reply is :same
+        and knowledge.groups.are_together(root, answer.first)
+        and stands_alone(answers, answer) {
+      any link in links { link.answer == answer.id }
+    }
+  } by {
+    if every link in links { link.answer != answer.id } {
+      folding.others_are_backed(answers, knowledge.groups, links, root, answer)
+    }
   }
 
   weighed
+}
+
+// Folds the part that a link comes from into the one that it leads to.
+fn fold(edit cuts: Map<RecordId, Cut>, link: Link) {
+  proved require cuts.has(link.from), cuts.has(link.to), link.from != link.to
+
+  claim is_folded(old cuts, link, cuts)
+
+  farther = cuts.swap_remove(link.from) else panic("a part is only folded once")
+  nearer = cuts.swap_remove(link.to) else panic("a part is folded after those that lead to it")
+  cuts[link.to] = nearer.joined(farther)
 }

@@ -1,7 +1,7 @@
 // Says what a set of answers means, in the terms that the claims use. None of this is ever run, and
 // it calls none of the code that it judges.
 
-import ./answers { Answer, AnswerId, Link, Question, RecordId, Reply }
+import ./answers { Answer, AnswerId, Link, Pair, Question, RecordId, Reply, Suspect }
 
 pub type Answers = Map<AnswerId, Answer>
 
@@ -97,6 +97,34 @@ pub spec fn stands_alone(answers: Answers, answer: Answer) -> Bool {
   answer.reply is not :unsure
     and not are_joined(rest, answer.first, answer.second)
     and not are_apart(rest, answer.first, answer.second)
+}
+
+// The latest score of each suggested pair.
+pub type Scores = Map<Pair, Int>
+
+// How many suggested pairs have one record in each of the answer's sides, and look like one place,
+// or else like two.
+pub spec fn count_across(
+  answers: Answers,
+  scores: Scores,
+  likely: Int,
+  answer: Answer,
+  is_alike: Bool,
+) -> Int {
+  scores.entry_list().count(
+    entry => is_between(without(answers, answer.id), answer, entry.key.low, entry.key.high)
+      and (entry.value >= likely) == is_alike
+  )
+}
+
+// This is a standing answer that stands alone, with the right counts.
+pub spec fn is_weighed(answers: Answers, scores: Scores, likely: Int, found: Suspect) -> Bool {
+  answer = found.answer
+  answers.get(answer.id) == answer
+    and stands_alone(answers, answer)
+    and found.pairs_for == count_across(answers, scores, likely, answer, answer.reply is :same)
+    and found.pairs_against
+      == count_across(answers, scores, likely, answer, answer.reply is :different)
 }
 
 // The list is the record's whole group, in order of id.

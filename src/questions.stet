@@ -117,7 +117,13 @@ pub fn Questions.new() -> Questions {
 }
 
 // Returns the suggested pairs that have this record.
-pub fn Questions.pairs_with(self, record: RecordId) -> List<Pair> { @mentions.values(record) }
+pub fn Questions.pairs_with(self, record: RecordId) -> List<Pair> {
+  claim every pair: Pair {
+    result.has(pair) == (@scores.has(pair) and (pair.low == record or pair.high == record))
+  }
+
+  @mentions.values(record)
+}
 
 // Returns the question at the front. It's only sure to be the one to ask after `advance`.
 pub fn Questions.first(self) -> Question? {
