@@ -9,7 +9,7 @@ must be proved
 part src/foresight, src/history, src/worlds
 
 import ./src/answers {
-  Answer, AnswerId, Link, NoSuchAnswer, Pair, Preview, Question, RecordId, Refusal, Relation,
+  Answer, AnswerId, Link, NoSuchAnswer, Pair, Preview, Question, RecordId, Refusal, Relation, Reply,
   Suspect,
 }
 import ./src/joining
@@ -18,7 +18,7 @@ import ./src/meaning {
   Answers, Path, are_answers_in_order, are_apart, are_groups_in_order, are_joined,
   are_questions_in_order, are_records_in_order, is_about, is_added, is_asked_before, is_best_chain,
   is_between, is_open, is_path, is_put_off, is_whole_group, rule_out, is_group_of, stands_alone,
-  without,
+  is_suspect, are_suspects_in_order, is_checked_before, count_across, without,
 }
 import ./src/questions { Questions }
 import ./src/searching
@@ -272,6 +272,33 @@ export fn Survey.if_withdrawn(self, id: AnswerId) -> Preview fails NoSuchAnswer 
 export fn Survey.suspects(self, likely: Int) -> List<Suspect> {
   claim never panics
 
+  // **Every suspect is listed, and nothing else is.**
+  claim every suspect: Suspect {
+    result.has(suspect) == is_suspect(@standing(), @questions.scores, likely, suspect)
+  }
+
+  claim are_suspects_in_order(result)
+
+  // A researcher who gives an answer again isn't sent back to it.
+  claim every suspect in result {
+    every id, other in @standing() {
+      if other.reply == suspect.answer.reply
+          and is_about(other, suspect.answer.first, suspect.answer.second) {
+        id == suspect.answer.id
+      }
+    }
+  }
+
+  // Nor is one sent to an answer that all the scores agree with.
+  claim every suspect in result {
+    any pair, score in @questions.scores {
+      is_between(@standing(), suspect.answer, pair.low, pair.high)
+        and suspect.answer.reply == if score >= likely { Reply.different } else { Reply.same }
+    }
+  }
+
+  proof joining.lone_answers_are_not_repeated(@standing())
+  proof joining.sides_are_within_groups(@standing())
   suspects.find(@knowledge, @questions, likely)
 }
 

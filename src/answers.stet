@@ -40,7 +40,7 @@ pub data Preview {
 
 // An answer that deserves a second look. It has the counts of the suggested pairs across its sides
 // whose scores disagree with it, and of those that agree.
-pub data Suspect { answer: Answer, pairs_against: Int, pairs_for: Int }
+pub data Suspect { answer: Answer, pairs_against: Size, pairs_for: Size }
 
 // Two records, in no order.
 pub data Pair { low: RecordId, high: RecordId } where low <= high

@@ -18,17 +18,7 @@ proof fn mean_the_same(one: Survey, other: Survey) {
   claim every a: RecordId, b: RecordId { is_open(these, a, b) == is_open(those, a, b) }
   claim every a: RecordId, b: RecordId { is_put_off(these, a, b) == is_put_off(those, a, b) }
 
-  prove every a: RecordId, b: RecordId {
-    if are_joined(these, a, b) { are_joined(those, a, b) }
-  } by {
-    joining.stay_joined(one.knowledge.groups, these, those, a, b)
-  }
-
-  prove every a: RecordId, b: RecordId {
-    if are_joined(those, a, b) { are_joined(these, a, b) }
-  } by {
-    joining.stay_joined(other.knowledge.groups, those, these, a, b)
-  }
+  joining.equal_answers_mean_the_same(these, those)
 }
 
 pub proof fn relations_ignore_history(one: Survey, other: Survey, a: RecordId, b: RecordId) {
@@ -91,7 +81,9 @@ pub proof fn previews_ignore_history(one: Survey, other: Survey, id: AnswerId) {
 
   require are_alike(one, other), one.standing().has(id)
 
-  claim one.if_withdrawn(id) == other.if_withdrawn(id)
+  claim if one.if_withdrawn(id) returns this and other.if_withdrawn(id) returns that {
+    this == that
+  }
 
   mean_the_same(one, other)
   joining.equal_answers_mean_the_same(these, those)
@@ -106,6 +98,38 @@ pub proof fn previews_ignore_history(one: Survey, other: Survey, id: AnswerId) {
 
   prove every question: Question { this.reopened.has(question) == that.reopened.has(question) }
   questions_have_one_order(these, those, this.reopened, that.reopened)
+}
+
+pub proof fn suspects_ignore_history(one: Survey, other: Survey, likely: Int) {
+  require are_alike(one, other)
+  claim one.suspects(likely) == other.suspects(likely)
+
+  prove every suspect: Suspect {
+    is_suspect(one.standing(), one.questions.scores, likely, suspect)
+      == is_suspect(other.standing(), other.questions.scores, likely, suspect)
+  } by {
+    weigh_the_same(one, other, likely, suspect.answer, true)
+    weigh_the_same(one, other, likely, suspect.answer, false)
+  }
+
+  (these, those) = (one.suspects(likely), other.suspects(likely))
+  prove every suspect: Suspect { these.has(suspect) == those.has(suspect) }
+  same_members_sorted(these, those, (a, b) => is_checked_before(a, b))
+}
+
+proof fn weigh_the_same(one: Survey, other: Survey, likely: Int, answer: Answer, is_alike: Bool) {
+  require are_alike(one, other)
+  claim stands_alone(one.standing(), answer) == stands_alone(other.standing(), answer)
+  claim count_across(one.standing(), one.questions.scores, likely, answer, is_alike)
+    == count_across(other.standing(), other.questions.scores, likely, answer, is_alike)
+
+  joining.equal_answers_mean_the_same(
+    without(one.standing(), answer.id),
+    without(other.standing(), answer.id),
+  )
+  permutation_of_equal_maps(one.questions.scores, other.questions.scores)
+  prove count_across(one.standing(), one.questions.scores, likely, answer, is_alike)
+    == count_across(one.standing(), other.questions.scores, likely, answer, is_alike)
 }
 
 proof fn record_has_one_group(

@@ -3,7 +3,8 @@
 import ./answers { Answer, AnswerId, RecordId }
 import ./groups { Groups }
 import ./meaning {
-  Answers, Path, are_apart, are_joined, is_added, is_open, is_path, is_put_off, was_said,
+  Answers, Path, are_apart, are_joined, is_about, stands_alone, without, is_added, is_open, is_path,
+  is_put_off, was_said,
 }
 
 // Records that were said to be the same are in one group.
@@ -152,7 +153,8 @@ pub proof fn stay_joined(
 }
 
 proof fn joined_in_both(these: Answers, those: Answers, a: RecordId, b: RecordId) {
-  require every id: AnswerId { these.get(id) == those.get(id) }, are_joined(these, a, b)
+  require every id, answer in these { those.get(id) == answer }
+  require are_joined(these, a, b)
   claim are_joined(those, a, b)
 
   prove every path: Path {
@@ -316,5 +318,32 @@ pub proof fn removing_opens_little(
     }
   } by {
     stay_joined(groups, before, after, a, b)
+  }
+}
+
+pub proof fn lone_answers_are_not_repeated(answers: Answers) {
+  claim every answer: Answer {
+    every id, other in answers {
+      if id != answer.id
+          and other.reply == answer.reply
+          and is_about(other, answer.first, answer.second) {
+        not stands_alone(answers, answer)
+      }
+    }
+  } by {
+    rest = without(answers, answer.id)
+    joined_to_itself(rest, answer.first)
+    joined_to_itself(rest, answer.second)
+    if was_said(rest, answer.first, :same, answer.second) {
+      joined_through(rest, answer.first, answer.first, answer.second, answer.second)
+    }
+  }
+}
+
+pub proof fn sides_are_within_groups(answers: Answers) {
+  claim every id: AnswerId, a: RecordId, b: RecordId {
+    if are_joined(without(answers, id), a, b) { are_joined(answers, a, b) }
+  } by {
+    joined_in_both(without(answers, id), answers, a, b)
   }
 }

@@ -127,6 +127,20 @@ pub spec fn is_weighed(answers: Answers, scores: Scores, likely: Int, found: Sus
       == count_across(answers, scores, likely, answer, answer.reply is :different)
 }
 
+pub spec fn is_suspect(answers: Answers, scores: Scores, likely: Int, found: Suspect) -> Bool {
+  is_weighed(answers, scores, likely, found) and found.pairs_against > found.pairs_for
+}
+
+// The greater lead comes first, and then the lower id.
+pub spec fn is_checked_before(a: Suspect, b: Suspect) -> Bool {
+  (a_lead, b_lead) = (a.pairs_against - a.pairs_for, b.pairs_against - b.pairs_for)
+  if a_lead != b_lead { a_lead > b_lead } else { a.answer.id < b.answer.id }
+}
+
+pub spec fn are_suspects_in_order(suspects: [Suspect]) -> Bool {
+  suspects.strictly_sorted((a, b) => is_checked_before(a, b))
+}
+
 // The list is the record's whole group, in order of id.
 pub spec fn is_group_of(answers: Answers, group: [RecordId], record: RecordId) -> Bool {
   are_records_in_order(group)
