@@ -16,9 +16,9 @@ import ./src/joining
 import ./src/knowledge { Knowledge }
 import ./src/meaning {
   Answers, Path, are_answers_in_order, are_apart, are_groups_in_order, are_joined,
-  are_questions_in_order, are_records_in_order, is_about, is_added, is_asked_before, is_best_chain,
-  is_between, is_open, is_path, is_put_off, is_whole_group, rule_out, is_group_of, stands_alone,
-  is_suspect, are_suspects_in_order, is_checked_before, count_across, without,
+  are_questions_in_order, are_records_in_order, are_suspects_in_order, count_across, is_about,
+  is_added, is_asked_before, is_best_chain, is_between, is_checked_before, is_group_of, is_open,
+  is_path, is_put_off, is_suspect, is_whole_group, rule_out, stands_alone, without,
 }
 import ./src/questions { Questions }
 import ./src/searching

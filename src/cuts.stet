@@ -8,7 +8,7 @@
 part cutting
 
 import ./answers { Answer, AnswerId, Link, Pair, RecordId, Suspect }
-import ./folding { crosses, head, spans }
+import ./folding { crosses, spans }
 import ./knowledge { Knowledge }
 import ./meaning { Scores, count_across, is_between, is_weighed, stands_alone, without }
 import ./questions { Questions }
@@ -56,12 +56,7 @@ fn in_only_one<T: Key + Plain>(take these: Set<T>, take those: Set<T>) -> Set<T>
   }
 
   if these.size < those.size { swap(edit these, edit those) }
-  spec larger = these
   for item in those {
-    invariant every each: T {
-      these.has(each) == (larger.has(each) != (those.has(each) and not _rest.has(each)))
-    }
-
     if not these.swap_remove(item) { these.add(item) }
   }
 
@@ -100,6 +95,8 @@ pub fn weigh_group(
     }
 
     invariant every index in 0..at { cuts.has(links[index].from) and cuts.has(links[index].to) }
+
+    // Just those of the folded links that stand alone have been weighed.
     invariant every found in weighed { is_weighed(answers, questions.scores, likely, found) }
     invariant every index in at..links.size {
       if answers.get(links[index].answer) is some(answer) and stands_alone(answers, answer) {

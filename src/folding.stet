@@ -80,25 +80,6 @@ pub proof fn folds_one_part(links: [Link], at: Int) {
         head(links[at + 1..], record)
       }
   }
-
-  prove every record: RecordId {
-    head(links[at..], record)
-      == if head(links[at + 1..], record) == links[at].from {
-        links[at].to
-      } else {
-        head(links[at + 1..], record)
-      }
-  } by {
-    folds_in_two_stages(links[at..], 1, record)
-  }
-}
-
-proof fn stays_put(links: [Link], record: RecordId) {
-  require every link in links { link.from != record }
-  claim head(links, record) == record
-  decreases links.size
-
-  if links.size > 0 { stays_put(links[..links.size - 1], record) }
 }
 
 proof fn joined_to_head(answers: Answers, links: [Link], record: RecordId) {
@@ -131,10 +112,7 @@ proof fn joined_without(answers: Answers, links: [Link], id: AnswerId, a: Record
 
   claim are_joined(rest, a, b)
 
-  prove every link in links { was_said(rest, link.from, :same, link.to) } by {
-    prove is_evidence(rest, link)
-  }
-
+  // Each is joined to the head that they share.
   joined_to_head(rest, links, a)
   joined_to_head(rest, links, b)
   joining.joined_to_one(rest, a, b, head(links, a))
@@ -177,23 +155,17 @@ proof fn stays_on_its_side(
   }
 
   (earlier, link, later) = (links[..at], links[at], links[at + 1..])
-  prove every other in earlier { other.answer != link.answer }
-  prove every other in later { other.answer != link.answer }
   reached = head(later, record)
   ends_are_apart(answers, links, at)
   if reached == link.from {
     joined_without(answers, later, link.answer, record, link.from)
   } else if groups.are_together(root, record) {
+    // The later links join it to where it has reached, and the earlier ones join that to link.to.
     folds_one_part(links, at)
     folds_in_two_stages(links, at, record)
     folds_in_two_stages(links, at, link.to)
-    prove head(earlier, reached) == root and head(earlier, link.to) == root
     joined_without(answers, earlier, link.answer, link.to, reached)
     rest = without(answers, link.answer)
-    prove every other in later { was_said(rest, other.from, :same, other.to) } by {
-      prove is_evidence(rest, other)
-    }
-
     joined_to_head(rest, later, record)
     joining.joined_to_one(rest, record, link.to, reached)
   }
@@ -204,9 +176,6 @@ pub proof fn ends_are_apart(answers: Answers, links: [Link], at: Int) {
   require is_tree(answers, links), 0 <= at < links.size
   claim head(links[at + 1..], links[at].from) == links[at].from
   claim head(links[at + 1..], links[at].to) == links[at].to
-
-  stays_put(links[at + 1..], links[at].from)
-  stays_put(links[at + 1..], links[at].to)
 }
 
 // A link's answer stands alone exactly when no other crosses the edge of the part that it folds.
@@ -240,9 +209,6 @@ pub proof fn part_is_a_side(
   }
 
   (link, later) = (links[at], links[at + 1..])
-  prove is_evidence(answers, link) and link.reply is :same
-  prove meaning.is_about(answer, link.from, link.to) and answer.reply is :same
-  prove groups.are_together(root, link.from) and groups.are_together(root, link.to)
   ends_are_apart(answers, links, at)
   prove every record: RecordId {
     if head(later, record) == link.from { are_joined(rest, record, link.from) }

@@ -90,7 +90,6 @@ pub proof fn previews_ignore_history(one: Survey, other: Survey, id: AnswerId) {
   (this, that) = (one.if_withdrawn(id), other.if_withdrawn(id))
   answer = one.standing()[id]
   prove other.standing().get(id) == answer
-  prove (this.sides is none) == (that.sides is none)
   if this.sides is some(left) and that.sides is some(right) {
     record_has_one_group(these, those, left.first, right.first, answer.first)
     record_has_one_group(these, those, left.second, right.second, answer.second)

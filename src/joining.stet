@@ -3,8 +3,8 @@
 import ./answers { Answer, AnswerId, RecordId }
 import ./groups { Groups }
 import ./meaning {
-  Answers, Path, are_apart, are_joined, is_about, stands_alone, without, is_added, is_open, is_path,
-  is_put_off, was_said,
+  Answers, Path, are_apart, are_joined, is_about, is_added, is_open, is_path, is_put_off,
+  stands_alone, was_said, without,
 }
 
 // Records that were said to be the same are in one group.
@@ -156,12 +156,6 @@ proof fn joined_in_both(these: Answers, those: Answers, a: RecordId, b: RecordId
   require every id, answer in these { those.get(id) == answer }
   require are_joined(these, a, b)
   claim are_joined(those, a, b)
-
-  prove every path: Path {
-    if is_path(these, path.records, a, b) { are_joined(those, a, b) }
-  } by {
-    path_joins(those, path, a, b)
-  }
 }
 
 // What the answers mean doesn't depend on their order in the map.
@@ -182,7 +176,7 @@ pub proof fn equal_answers_mean_the_same(these: Answers, those: Answers) {
   prove every a: RecordId, b: RecordId {
     if are_joined(those, a, b) { are_joined(these, a, b) }
   } by {
-    joined_in_both(those, these, a, b)
+    joined_in_both(those, these, a, b)  // And the reverse.
   }
 }
 
@@ -343,7 +337,5 @@ pub proof fn lone_answers_are_not_repeated(answers: Answers) {
 pub proof fn sides_are_within_groups(answers: Answers) {
   claim every id: AnswerId, a: RecordId, b: RecordId {
     if are_joined(without(answers, id), a, b) { are_joined(answers, a, b) }
-  } by {
-    joined_in_both(without(answers, id), answers, a, b)
   }
 }

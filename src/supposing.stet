@@ -4,8 +4,8 @@
 import ./answers { Answer, Pair, RecordId, Reply, Sides }
 import ./filing { Heading, heading_for }
 import ./groups { Groups }
-import ./knowledge { Knowledge, rejoin }
 import ./joining { is_supported }
+import ./knowledge { Knowledge, rejoin }
 import ./meaning {
   Answers, are_apart, are_joined, is_between, is_group_of, is_open, is_put_off, stands_alone,
   without,

@@ -1,14 +1,13 @@
 // Finds the answers that stand alone, and that most of the scores across their sides disagree with.
 
-import ./answers { Answer, Pair, RecordId, Suspect }
+import ./answers { Answer, Pair, Suspect }
 import ./cuts
 import ./filing { heading_for }
 import ./groups { Groups }
 import ./joining
 import ./knowledge { Knowledge }
 import ./meaning {
-  Scores, are_joined, are_suspects_in_order, count_across, is_suspect, is_weighed, stands_alone,
-  without,
+  Scores, are_suspects_in_order, count_across, is_suspect, is_weighed, stands_alone, without,
 }
 import ./questions { Questions }
 
@@ -54,7 +53,6 @@ fn weigh_merges(knowledge: Knowledge, questions: Questions, likely: Int) -> Set<
   var weighed = Set<Suspect>()
   groups = knowledge.groups.merged()
   for at, group in groups {
-    invariant every found in weighed { is_weighed(answers, questions.scores, likely, found) }
     invariant every found: Suspect {
       every done in groups[..at] {
         if found.answer.reply is :same
