@@ -3,7 +3,7 @@
 A library, called from Rust, that works out which historical name records mean one place. Your
 program keeps the records and scores the pairs that look alike. The library chooses which pair to
 ask a researcher about, infers what it can from the answers, and shows the chain of answers behind
-each inference. Any answer can be withdrawn.
+each inference. It points out the answers that may be slips, and any answer can be withdrawn.
 
 ## Try it
 
@@ -13,8 +13,9 @@ cargo run --manifest-path hosts/rust/Cargo.toml
 ```
 
 That builds the crate, and runs a small caller that asks you about nine made-up records.
-[hosts/rust/tests/session.txt](hosts/rust/tests/session.txt) shows what it prints in a session, and
-[put_off.txt](hosts/rust/tests/put_off.txt) beside it shows one with "unsure" answers.
+[hosts/rust/tests/session.txt](hosts/rust/tests/session.txt) shows what it prints in a session.
+Beside it, [put_off.txt](hosts/rust/tests/put_off.txt) shows one with "unsure" answers, and
+[checking.txt](hosts/rust/tests/checking.txt) one that uses `check SCORE` and `preview N`.
 
 ## Use it
 
@@ -64,6 +65,8 @@ fn main() -> Result<(), Box<dyn std::error::Error>> {
 | `next_question()` | The open pair with the highest score, if there is one. Put-off pairs come last |
 | `answer(answer)` | Takes in same, different or unsure about any pair, or refuses it |
 | `withdraw(id)` | Takes an answer back |
+| `if_withdrawn(id)` | What that would undo: the answer's sides, and the pairs that would reopen |
+| `suspects(likely)` | The answers that deserve a second look |
 | `groups()`, `group(record)` | The groups of two or more records, or one record's group |
 | `relation(a, b)` | Same, different or unknown |
 | `explain(a, b)` | A shortest chain of answers that settles a pair |
@@ -102,11 +105,84 @@ Loading those pairs and taking all of the answers took about 3 seconds, and the 
 groups involved, with their answers and pairs. Withdrawing from a chain of 100,000 records took
 50 ms, and from a group of 1,000 with every pair suggested, about 35 ms.
 
+## Check for slips
+
+Only open pairs are asked, so a wrong answer is hardly ever contradicted. The scores can still point
+to it.
+
+A "same" or "different" answer **stands alone** if its two records would be unknown to each other
+without it. Its **sides** are the groups that they would then have. You choose a score, `likely`, and
+a suggested pair looks like one place if it scores at least that, and otherwise like two. Each pair
+with a record in each side then counts for the answer or against it. A **suspect** is an answer that
+stands alone and has more pairs against it than for it. The greatest lead is listed first.
+
+In a round of checking, the researcher withdraws each suspect that's wrong, and gives each that's
+right again under a new id, so that neither stands alone. Either can change the list, so ask for it
+again afterward.
+
+```rust
+use stet_sameplace::{Answer, AnswerId, Question, RecordId, Reply, Survey};
+
+fn main() -> Result<(), Box<dyn std::error::Error>> {
+    let pair = |a, b, score| Question { first: RecordId(a), second: RecordId(b), score };
+    let same = |id, a, b| {
+        Answer { id: AnswerId(id), first: RecordId(a), second: RecordId(b), reply: Reply::Same }
+    };
+    let mut survey = Survey::new()?;
+    survey.suggest(&[pair(1, 2, 90), pair(3, 4, 90), pair(2, 3, 70), pair(5, 6, 50)])?;
+    survey.suggest(&[pair(2, 4, 40), pair(1, 3, 30), pair(1, 4, 20)])?;
+    for answer in [same(1, 1, 2), same(2, 3, 4), same(3, 3, 2), same(4, 5, 6)] {
+        survey.answer(&answer)?;
+    }
+
+    // Three of the four pairs across answer 3 look like two places.
+    let suspects = survey.suspects(60)?;
+    assert_eq!(suspects.iter().map(|each| each.answer.id.0).collect::<Vec<_>>(), [3, 1, 2, 4]);
+    assert_eq!((suspects[0].pairs_against, suspects[0].pairs_for), (3, 1));
+
+    // Show the researcher what withdrawing it would undo.
+    let preview = survey.if_withdrawn(AnswerId(3))?;
+    let sides = preview.sides.expect("a suspect stands alone");
+    assert_eq!(sides.first, [RecordId(3), RecordId(4)]);
+    assert_eq!(sides.second, [RecordId(1), RecordId(2)]);
+
+    // It was a slip. Its pairs are asked again, and answers 1 and 2 are cleared with it.
+    survey.withdraw(AnswerId(3))?;
+    assert_eq!(survey.open_questions()?, preview.reopened);
+
+    // The suspect that's left is right, so the researcher gives it again.
+    let right = survey.suspects(60)?[0].answer;
+    survey.answer(&Answer { id: AnswerId(5), ..right })?;
+    assert!(survey.suspects(60)?.is_empty());
+    Ok(())
+}
+```
+
+Suspects are a report, and never become questions. It has limits:
+
+- **A suspect may be right.** The scores may be what's wrong, or a slip nearby may be to blame.
+- **A slip is missed if the scores agree with it,** or are evenly split, or no pair across it was
+  suggested.
+- **A slip is missed if other answers back it,** as a repeat of it or a ring of "same" answers does.
+
+In the simulated survey of 300,000 records, with 2% wrong answers, 6,109 of 60,000 places came out
+wrong. Its scores are poor, so `suspects` listed 31,877 of the 281,589 answers, which held 3,622 of
+the 5,642 slips. Withdrawing those slips and answering 3,893 more questions left 1,910 places wrong.
+
+`suspects` reads the whole survey, which took under a second there. A group of n records with m pairs
+and answers takes time in proportion to m log n at most, and memory in proportion to m while it's
+checked. So with every pair suggested, the time grows about as the square of the group's size: it was
+0.2 seconds for 1,000 records, 1 for 2,000 and 5 for 4,000. One group of 300,000 with 1.35 million
+pairs took about 2 seconds.
+
+`if_withdrawn` looks only at what the withdrawal would, and at the sides that it lists, so it takes
+about as long. It doesn't show pairs that are open already and would only stop being put off.
+
 ## What's proved
 
 These hold after any series of calls. [src/meaning.stet](src/meaning.stet) defines the terms, and the
-claims are in [sameplace.stet](sameplace.stet), [src/history.stet](src/history.stet) and
-[src/worlds.stet](src/worlds.stet).
+claims are in [sameplace.stet](sameplace.stet), [src/foresight.stet](src/foresight.stet),
+[src/history.stet](src/history.stet) and [src/worlds.stet](src/worlds.stet).
 
 - Two records are in one group exactly when a chain of standing "same" answers joins them. They're
   known to differ exactly when a standing "different" answer links their groups. Scores change
@@ -131,10 +207,16 @@ claims are in [sameplace.stet](sameplace.stet), [src/history.stet](src/history.s
 - A withdrawal removes just that answer, and leaves no trace. Two surveys with the same standing
   answers and scores give the same result from every call that reads them, down to which of several
   equally short chains is shown.
+- `if_withdrawn` shows what `withdraw` then does. Its pairs are just those that `open_questions`
+  gains, in the same order. It has sides exactly when the answer isn't "unsure" and its records become
+  unknown to each other, and they're those records' new groups. It fails exactly when `withdraw` would.
+- `suspects` lists every suspect and nothing else, as it was given and with the right counts, in order
+  of lead and then of id. It never lists an answer that stands twice, or one that all the scores agree
+  with. Both calls only read the survey, and the compiler lets neither change it.
 - A new survey accepts all of another's standing answers, in any order.
-- No list repeats an item. Records and answers are in order of id, groups in order of their lowest
-  ids. Questions that are put off follow the others, and each part is in order of score and then of
-  ids.
+- No list repeats an item. Apart from suspects, records and answers are in order of id, and groups in
+  order of their lowest ids. Questions that are put off follow the others, and each part is in order
+  of score and then of ids.
 - Every call ends, and none can panic.
 
 ### Where the proofs stop
@@ -149,11 +231,12 @@ claims are in [sameplace.stet](sameplace.stet), [src/history.stet](src/history.s
 
 ## What's only tested
 
-- How many questions the order saves, which depends on your scores, and how long calls take.
+- How many questions the order saves and how many slips are found, which depend on your scores, and
+  how long calls take.
 - The wording of errors.
 - The Rust caller, the passing of values to and from Rust, and what a stopped call does to a survey.
-  `sh test/hosts.sh` runs those tests, and the example above.
+  `sh test/hosts.sh` runs those tests, and the examples above.
 
 The tests also compare the library with a model that tries every way of giving six records their
-places. Longer runs with 24 records compare it with a plain search, and with a survey that never had
-the withdrawn answers.
+places. Longer runs with 24 records compare it with a plain search, with a survey that never had the
+withdrawn answers, and with what really withdrawing each answer does.
