@@ -116,10 +116,8 @@ impl Session {
         for Suspect { answer, pairs_against, pairs_for } in suspects {
             let reply = if answer.reply == Reply::Same { "same" } else { "different" };
             let (first, second) = (describe(answer.first), describe(answer.second));
-            println!(
-                "  answer {}: {first} and {second}, {reply}: {pairs_against} against, {pairs_for} for",
-                answer.id.0
-            );
+            let counts = format!("{pairs_against} against, {pairs_for} for");
+            println!("  answer {}: {first} and {second}, {reply}: {counts}", answer.id.0);
         }
         Ok(())
     }

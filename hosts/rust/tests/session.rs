@@ -47,7 +47,8 @@ fn one_suspect_is_previewed_and_withdrawn_and_another_is_given_again() {
 fn a_preview_may_have_only_pairs_or_only_sides() {
     let printed = run("u\npreview 1\nsame 9 1\npreview 2\n");
     assert!(printed.contains(
-        "\nPairs that would reopen: 1\n  #2 Ballybeg (1838 map) and #3 Ballibegg (1659 census), score 100\n"
+        "\nPairs that would reopen: 1\n  \
+         #2 Ballybeg (1838 map) and #3 Ballibegg (1659 census), score 100\n"
     ));
     assert!(printed.contains(
         "two sides:\n  #9 Kilmore (1838 map)\n  #1 An Baile Beag (local speaker)\n\

@@ -158,7 +158,7 @@ fn a_round_of_checking_mends_most_places_in_a_national_survey() {
             };
             let across =
                 preview.reopened.iter().filter(|q| touches(&first, q) && touches(&second, q));
-            assert_eq!(across.count() as i64, suspect.pairs_against + suspect.pairs_for);
+            assert_eq!(across.count(), suspect.pairs_against + suspect.pairs_for);
         }
     });
 
