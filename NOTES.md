@@ -1,10 +1,11 @@
 # Notes
 
 ## Open questions about the spec
-- Should a preview also show the open pairs that would only move? Withdrawing an "unsure" answer, or
-  splitting a group, can bring put-off pairs forward. The ticket asks only for pairs that would reopen,
-  so those aren't shown. Where the small caller says that nothing would change, it says that of the
-  groups, the known differences and which pairs are open.
+- What should `change` do when the new reply contradicts the other answers? The ticket names only one
+  way for it to fail. But taking such a reply would break rule 5, and making room for it would break
+  rule 14. So it's refused with a chain, as `answer` would refuse it, and the old reply stands. One
+  result is that a slip that was given twice can't be reversed until one of the two is withdrawn, or
+  changed to "unsure".
 
 ## Rules that must always hold
 1. **Only answers merge.** Two records are in one group exactly when a chain of "same" answers joins
@@ -13,8 +14,8 @@
 3. **"Unsure" implies nothing.** It changes no group and no known difference.
 4. **Withdrawing an answer leaves exactly what the remaining answers support,** as if I had never
    given it.
-5. **No group holds two records that I said are different.** An answer that would contradict my
-   earlier ones is refused and changes nothing, and I'm shown which ones.
+5. **No group holds two records that I said are different.** An answer or a change that would
+   contradict my other answers is refused and changes nothing, and I'm shown which ones.
 6. **Every inference has a chain** that leads from one record to the other, by answers that still
    stand.
 7. **I'm asked about two groups that I was unsure of only when no other question is left.**
@@ -25,7 +26,10 @@
 11. **Every suspect is listed, and nothing else is.** The list depends only on the scores, `likely` and
     the answers that stand, however they came about.
 12. **Looking changes nothing.** However strongly the scores disagree with an answer, it stands until I
-    withdraw it.
+    withdraw it or change it.
+13. **Once an answer is changed, its old reply leaves no trace.** The survey is just like a new one with
+    the same scores and the answers that now stand.
+14. **Changing one answer never alters or withdraws another,** and changes no score.
 
 ## Other rules
 - An open pair is put off while a standing "unsure" answer has one record in each of its two groups,
@@ -37,7 +41,7 @@
 - `doubts_between` gives the "unsure" answers between two records' groups, in order of id and as they
   were given. It's empty for a settled pair.
 - When the small caller asks a put-off pair, it says so, and gives the numbers of those answers.
-- The very pair that someone was unsure of isn't asked again until that answer is withdrawn.
+- The very pair that someone was unsure of isn't asked again while that "unsure" stands.
 - An answer that contradicts earlier ones is refused, and nothing is inferred from it.
 - An edit that the caller's limits stop may close the survey. The caller builds it again from stored
   answers.
@@ -58,10 +62,20 @@
 - A standing "same" or "different" answer stands alone if its records would be unknown to each other
   without it. Its sides are the groups that its first and its second record would then have.
 - `if_withdrawn` gives the sides of an answer that stands alone, and the pairs that aren't open now and
-  would be then, in the order that they'd have. It fails as `withdraw` does.
+  would be then, in the order that they'd have. It fails as `withdraw` does. It doesn't show open pairs
+  that would only move.
 - A suggested pair looks like one place if its latest score is at least `likely`. Each pair across an
   answer's sides counts once, for the answer or against it, even if someone was unsure of it.
 - A suspect stands alone, and has more pairs against it than for it. The greatest lead comes first, and
   then the lower answer id. Suspects never become questions.
 - The small caller's `check SCORE` takes any whole number of 64 bits, even one outside its own scores'
   range. Its `preview N` shows the sides even if no pair would reopen.
+- Where the small caller's preview says that nothing would change, it says that of the groups, the known
+  differences and which pairs are open.
+- `change` gives a standing answer another reply, and returns the answer as it was. It keeps its id, and
+  its records in their order. Giving the reply that it has succeeds, and changes nothing. If no such
+  answer stands, it fails and names the id.
+- A new reply is judged against the other answers alone, so a refusal's chain never has the answer
+  that was to be changed.
+- The small caller's `change N REPLY` uses up no number, and prints the reply in full, even if it's the
+  one that the answer had. It shows a refusal's chain as it does for a new answer.
