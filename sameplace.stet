@@ -9,8 +9,8 @@ must be proved
 part src/foresight, src/history, src/worlds
 
 import ./src/answers {
-  Answer, AnswerId, Link, NoSuchAnswer, Pair, Preview, Question, RecordId, Refusal, Relation, Reply,
-  Suspect,
+  Answer, AnswerId, ChangeRefusal, Link, NoSuchAnswer, Pair, Preview, Question, RecordId, Refusal,
+  Relation, Reply, Suspect,
 }
 import ./src/joining
 import ./src/knowledge { Knowledge }
@@ -233,6 +233,24 @@ export fn Survey.withdraw(edit self, id: AnswerId) -> Answer fails NoSuchAnswer 
   @questions.reopen(affected, @knowledge)
   @questions.advance(@knowledge)
   answer
+}
+
+// Gives a standing answer another reply, and returns the answer as it was. The survey is then as if
+// it had always had the new reply. One that contradicts the other answers is refused, and the old
+// reply stands.
+export fn Survey.change(edit self, id: AnswerId, reply: Reply) -> Answer fails ChangeRefusal {
+  claim never panics
+
+  if @knowledge.book.answers.get(id) is some(answer) and answer.reply == reply { return answer }
+
+  earlier = @withdraw(id) catch _ { fail ChangeRefusal.no_such_answer(id) }
+  @answer(Answer { ..earlier, reply }) catch refusal {
+    :contradiction(chain) = refusal else panic("a withdrawn answer's id is free")
+    @answer(earlier) catch _ { panic("an answer that stood contradicts none of the others") }
+    fail ChangeRefusal.contradiction(chain)
+  }
+
+  earlier
 }
 
 // Shows what withdrawing an answer would do, and changes nothing. A "same" or "different" answer

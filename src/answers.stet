@@ -65,12 +65,35 @@ Refusal is Shown {
   fn text(self) -> Text {
     match self {
       :id_in_use(id) => "there's already an answer {id}"
-      :contradiction([]) => "a record can't differ from itself"
-      :contradiction([link]) => "that contradicts answer {link.answer}"
-      :contradiction(chain) => {
-        ids = chain.map(link => "{link.answer}").join(", ")
-        "that contradicts answers {ids}"
-      }
+      :contradiction(chain) => describe_contradiction(chain)
+    }
+  }
+}
+
+// Why an answer wasn't changed. It still stands, with the reply that it had.
+pub type ChangeRefusal =
+  // No answer that stands has this id.
+  | no_such_answer(AnswerId)
+  // The other answers settle the opposite, by this chain from its first record to its second. The
+  // chain is empty if the new reply says that a record differs from itself.
+  | contradiction(List<Link>)
+
+ChangeRefusal is Shown {
+  fn text(self) -> Text {
+    match self {
+      :no_such_answer(id) => "there's no answer {id} to change"
+      :contradiction(chain) => describe_contradiction(chain)
+    }
+  }
+}
+
+fn describe_contradiction(chain: [Link]) -> Text {
+  match chain {
+    [] => "a record can't differ from itself"
+    [link] => "that contradicts answer {link.answer}"
+    else => {
+      ids = chain.map(link => "{link.answer}").join(", ")
+      "that contradicts answers {ids}"
     }
   }
 }
