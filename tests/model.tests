@@ -24,6 +24,9 @@ type Step =
   | withdraw_standing(u8)
   // Withdraws an answer that stands, and gives another under its id.
   | replace(u8, Number, Reply, Number)
+  // Changes an id that may not be in use.
+  | change(Id, Reply)
+  | change_standing(u8, Reply)
   | suggest(List<(Number, Number, Int)>)
 
 // The place of each record.
@@ -158,6 +161,27 @@ fn withdraw(edit survey: Survey, edit model: Model, id: AnswerId) {
   }
 }
 
+fn change(edit survey: Survey, edit model: Model, id: AnswerId, reply: Reply) {
+  at = model.answers.find_where(answer => answer.id == id) else {
+    expect survey.change(id, reply) fails :no_such_answer(missing) and missing == id
+    return
+  }
+
+  earlier = model.answers[at]
+  (changed, others) = (Answer { ..earlier, reply }, model.without(earlier))
+  if worlds_allowed_by(others.answers + [changed]).is_empty() {
+    opposite: Relation = if reply is :same { :different } else { :same }
+    _ = survey.change(id, reply) catch :contradiction(chain) {
+      return expect_good_chain(chain, others, earlier.first, earlier.second, opposite)
+    }
+
+    panic("a contradiction was taken in")
+  } else {
+    expect survey.change(id, reply) == earlier
+    model.answers[at] = changed
+  }
+}
+
 fn suggest(edit survey: Survey, edit model: Model, pairs: [(Number, Number, Int)]) {
   survey.suggest(pairs.map(((a, b, score)) => question(a, b, score)))
   for (a, b, score) in pairs {
@@ -187,6 +211,11 @@ fn take_step(edit survey: Survey, edit model: Model, step: Step) {
       id = model.choose_id(choice) else return
       withdraw(edit survey, edit model, id)
       give(edit survey, edit model, said(Int(id), a, reply, b))
+    }
+    :change(id, reply) => change(edit survey, edit model, AnswerId(u64(id)), reply)
+    :change_standing(choice, reply) => {
+      id = model.choose_id(choice) else return
+      change(edit survey, edit model, id, reply)
     }
     :suggest(pairs) => suggest(edit survey, edit model, pairs)
   }

@@ -4,7 +4,7 @@
 import random
 import ../sameplace { Survey }
 import ../src/answers { Answer, Link, Pair, Question, RecordId, Reply, Sides, Suspect }
-import ./helpers { question, record, said, survey_of }
+import ./helpers { question, record, said, scored_survey, survey_of }
 
 const record_count = 24
 const place_count = 3
@@ -82,6 +82,34 @@ test "a survey is like one that never had the answers that were withdrawn" (seed
     if rng.below(2) == 0 { rng.shuffle(edit remaining) }
     var fresh = survey_of(remaining)
     fresh.suggest(pairs)
+    expect_alike(survey, fresh, record(rng.below(record_count)))
+  }
+}
+
+test "a survey is like a new one with the replies that now stand" (seed: u64) {
+  set_time_limit(120s)
+  var rng = random.new(seed), survey = Survey.new(), standing = List<Answer>()
+  pairs = draw_pairs(edit rng)
+  survey.suggest(pairs)
+  for _ in 0..step_count {
+    take_step(edit survey, edit standing, draw_answer(edit rng))
+    earlier = rng.choice(standing) else continue
+    changed = Answer { ..earlier, reply: Reply.all[rng.below(3)] }
+
+    // The new survey hears only the reply that should stand, and so says if it's a contradiction.
+    others = standing.filter(other => other != earlier)
+    var fresh = scored_survey(pairs, others)
+    if (changed.reply, fresh.relation(changed.first, changed.second)) is (:same, :different)
+        | (:different, :same) {
+      expect survey.change(changed.id, changed.reply) fails :contradiction(chain)
+        and fresh.explain(changed.first, changed.second) == chain
+      fresh.answer(earlier)
+    } else {
+      expect survey.change(changed.id, changed.reply) == earlier
+      fresh.answer(changed)
+      standing = others + [changed]
+    }
+
     expect_alike(survey, fresh, record(rng.below(record_count)))
   }
 }
