@@ -6,17 +6,21 @@ use records::describe;
 use std::error::Error;
 use std::io::{self, BufRead};
 use stet_sameplace::{
-    stet, Answer, AnswerId, Link, Preview, RecordId, Refusal, Relation, Reply, Survey, Suspect,
+    stet, Answer, AnswerId, ChangeRefusal, Link, Preview, RecordId, Refusal, Relation, Reply,
+    Survey, Suspect,
 };
 
 type Result<T> = std::result::Result<T, Box<dyn Error>>;
 
 const HELP: &str = "\
 Answer with same, different or unsure (s, d or u). Add two record numbers to answer about any pair.
-You can also type: why A B, check SCORE, preview N, withdraw N, groups, quit.";
+You can also type: why A B, check SCORE, preview N, change N REPLY, withdraw N, groups, quit.";
 const CHECK_NEEDS: &str =
     "check needs a whole number: the lowest score that looks like one place, as in check 70.";
 const PREVIEW_NEEDS: &str = "preview needs the number of an answer, as in preview 3.";
+const CHANGE_NEEDS_NUMBER: &str = "change needs the number of an answer, as in change 3 different.";
+const CHANGE_NEEDS_REPLY: &str =
+    "change needs a reply: same, different or unsure (s, d or u), as in change 3 different.";
 
 fn main() -> Result<()> {
     let mut session = Session { survey: Survey::new()?, answers_given: 0 };
@@ -63,6 +67,10 @@ impl Session {
             ["why", a, b] => self.explain(parse_record(a)?, parse_record(b)?),
             ["check", score] => self.check(score.parse().or(Err(CHECK_NEEDS))?),
             ["preview", number] => self.preview(AnswerId(number.parse().or(Err(PREVIEW_NEEDS))?)),
+            ["change", number, word] => {
+                let id = AnswerId(number.parse().or(Err(CHANGE_NEEDS_NUMBER))?);
+                self.change(id, parse_reply(word).or(Err(CHANGE_NEEDS_REPLY))?)
+            }
             ["withdraw", number] => {
                 let answer = self.survey.withdraw(AnswerId(number.parse()?))?;
                 println!("Withdrew answer {}.", answer.id.0);
@@ -86,8 +94,18 @@ impl Session {
                 println!("Noted as answer {}.", id.0);
             }
             Err(stet::Error::Failed(Refusal::Contradiction(chain))) if !chain.is_empty() => {
-                println!("That contradicts these. Withdraw the one that's wrong, and try again.");
-                print_chain(&chain);
+                print_contradiction(&chain)
+            }
+            Err(other) => return Err(other.into()),
+        }
+        Ok(())
+    }
+
+    fn change(&mut self, id: AnswerId, reply: Reply) -> Result<()> {
+        match self.survey.change(id, reply) {
+            Ok(_) => println!("Answer {} is now {}.", id.0, name_reply(reply)),
+            Err(stet::Error::Failed(ChangeRefusal::Contradiction(chain))) if !chain.is_empty() => {
+                print_contradiction(&chain)
             }
             Err(other) => return Err(other.into()),
         }
@@ -114,7 +132,7 @@ impl Session {
         }
         println!("Suspects. Withdraw one that's wrong, and give one that's right again.");
         for Suspect { answer, pairs_against, pairs_for } in suspects {
-            let reply = if answer.reply == Reply::Same { "same" } else { "different" };
+            let reply = name_reply(answer.reply);
             let (first, second) = (describe(answer.first), describe(answer.second));
             let counts = format!("{pairs_against} against, {pairs_for} for");
             println!("  answer {}: {first} and {second}, {reply}: {counts}", answer.id.0);
@@ -183,11 +201,24 @@ fn print_group(group: &[RecordId]) {
     println!("  {}", group.iter().copied().map(describe).collect::<Vec<_>>().join(", "));
 }
 
+fn print_contradiction(chain: &[Link]) {
+    println!("That contradicts these. Withdraw the one that's wrong, and try again.");
+    print_chain(chain);
+}
+
 fn print_chain(chain: &[Link]) {
     for link in chain {
         let verb = if link.reply == Reply::Same { "is" } else { "is not" };
         let (from, to) = (describe(link.from), describe(link.to));
         println!("  answer {}: {from} {verb} {to}", link.answer.0);
+    }
+}
+
+fn name_reply(reply: Reply) -> &'static str {
+    match reply {
+        Reply::Same => "same",
+        Reply::Different => "different",
+        Reply::Unsure => "unsure",
     }
 }
 

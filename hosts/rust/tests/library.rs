@@ -1,7 +1,9 @@
 //! Calls the built library as a survey's program would.
 
 use std::{sync::Mutex, thread};
-use stet_sameplace::{stet, Answer, AnswerId, Question, RecordId, Refusal, Reply, Survey};
+use stet_sameplace::{
+    stet, Answer, AnswerId, ChangeRefusal, Question, RecordId, Refusal, Reply, Survey,
+};
 
 fn said(id: u64, first: u64, reply: Reply, second: u64) -> Answer {
     Answer { id: AnswerId(id), first: RecordId(first), second: RecordId(second), reply }
@@ -27,6 +29,13 @@ fn a_refusal_arrives_as_its_own_type() {
     let error = survey.answer(&said(1, 2, Reply::Same, 3)).unwrap_err();
     assert_eq!(error.to_string(), "there's already an answer 1");
     assert!(matches!(error, stet::Error::Failed(Refusal::IdInUse(AnswerId(1)))));
+}
+
+#[test]
+fn a_change_of_a_missing_answer_names_its_id() {
+    let error = Survey::new().unwrap().change(AnswerId(9), Reply::Same).unwrap_err();
+    assert_eq!(error.to_string(), "there's no answer 9 to change");
+    assert!(matches!(error, stet::Error::Failed(ChangeRefusal::NoSuchAnswer(AnswerId(9)))));
 }
 
 /// Pairs of records 0 to 11, with scores that have little to do with the truth.
@@ -84,4 +93,36 @@ fn of_two_researchers_who_disagree_at_once_one_is_refused() {
     assert_eq!(answers.len(), 1_000);
     let merged = answers.iter().filter(|answer| answer.reply == Reply::Same).count();
     assert_eq!(survey.groups().unwrap().len(), merged);
+}
+
+#[test]
+fn of_two_researchers_who_settle_a_doubt_differently_at_once_one_is_refused() {
+    // Answers n and 1,000 + n are about the same pair.
+    let doubt = |id| said(id, id % 1_000 * 2, Reply::Unsure, id % 1_000 * 2 + 1);
+    let survey = Mutex::new(survey_of(&(0..2_000).map(doubt).collect::<Vec<_>>()));
+    let change_all = |first_id: u64, reply: Reply| {
+        for id in first_id..first_id + 1_000 {
+            match survey.lock().unwrap().change(AnswerId(id), reply) {
+                Ok(earlier) => assert_eq!(earlier, doubt(id)),
+                Err(stet::Error::Failed(ChangeRefusal::Contradiction(chain))) => {
+                    assert!(matches!(&chain[..], [link] if link.answer.0 == (id + 1_000) % 2_000))
+                }
+                Err(other) => panic!("{other}"),
+            }
+        }
+    };
+    thread::scope(|scope| {
+        scope.spawn(|| change_all(0, Reply::Same));
+        scope.spawn(|| change_all(1_000, Reply::Different));
+    });
+
+    let answers = survey.into_inner().unwrap().answers().unwrap();
+    assert_eq!(answers.len(), 2_000);
+    for (one, other) in answers.iter().zip(&answers[1_000..]) {
+        let replies = (one.reply, other.reply);
+        assert!(matches!(
+            replies,
+            (Reply::Same, Reply::Unsure) | (Reply::Unsure, Reply::Different)
+        ));
+    }
 }

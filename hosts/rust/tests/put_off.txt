@@ -1,6 +1,6 @@
 16 pairs look alike.
 Answer with same, different or unsure (s, d or u). Add two record numbers to answer about any pair.
-You can also type: why A B, check SCORE, preview N, withdraw N, groups, quit.
+You can also type: why A B, check SCORE, preview N, change N REPLY, withdraw N, groups, quit.
 One place? #2 Ballybeg (1838 map) and #3 Ballibegg (1659 census)
 Noted as answer 1.
 One place? #6 Knockmore (1838 map) and #7 Knockmoore (1659 census)

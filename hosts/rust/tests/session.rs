@@ -72,6 +72,35 @@ fn check_and_preview_say_what_they_need() {
 }
 
 #[test]
+fn an_answer_is_changed_and_no_number_is_used_up() {
+    let typed = "s\nchange 1 d\nwhy 2 3\nchange x d\nchange 1 maybe\nchange 9 s\ns\n";
+    assert_eq!(run(typed), include_str!("changing.txt"));
+}
+
+#[test]
+fn change_takes_each_reply_in_full_or_by_its_letter() {
+    for reply in ["same", "different", "unsure"] {
+        for word in [reply, &reply[..1]] {
+            let printed = run(format!("s\nchange 1 {word}\n"));
+            assert!(printed.contains(&format!("\nAnswer 1 is now {reply}.\n")), "{word}");
+        }
+    }
+}
+
+#[test]
+fn a_change_that_contradicts_other_answers_is_traced() {
+    let printed = run("s\nsame 3 4\nsame 2 4\nchange 3 d\nwhy 2 4\nsame 1 1\nchange 4 d\n");
+    assert!(printed.contains(
+        "\nThat contradicts these. Withdraw the one that's wrong, and try again.\n  \
+         answer 1: #2 Ballybeg (1838 map) is #3 Ballibegg (1659 census)\n  \
+         answer 2: #3 Ballibegg (1659 census) is #4 Ballybog (1780 rental)\n"
+    ));
+    assert!(printed.contains("\nThey're one place.\n  answer 3: "));
+    assert!(printed.contains("\na record can't differ from itself\n"));
+    assert!(!printed.contains("is now"));
+}
+
+#[test]
 fn bad_input_changes_nothing() {
     let printed = run("\nyes\nsame 1 10\nwhy x 1\nwithdraw 1\nwithdraw x\ndifferent 1 1\n");
     for message in ["no record 10.", "no record x.", "no answer 1 to", "differ from itself"] {
@@ -90,8 +119,8 @@ fn half_of_an_accented_letter_loses_no_answers() {
 
 /// Draws a line of commands' words, numbers and any bytes at all.
 fn draw_line(state: &mut u64) -> Vec<u8> {
-    let words =
-        "s d u same why check preview withdraw groups 0 1 2 9 10 #3 -1 18446744073709551616 Mór";
+    let words = "s d u same why check preview change withdraw groups \
+                 0 1 2 9 10 #3 -1 18446744073709551616 Mór";
     let words: Vec<&str> = words.split(' ').collect();
     let mut below = |limit: usize| {
         *state = state.wrapping_mul(6364136223846793005).wrapping_add(1442695040888963407);
