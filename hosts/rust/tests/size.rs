@@ -178,6 +178,32 @@ fn a_round_of_checking_mends_most_places_in_a_national_survey() {
 }
 
 #[test]
+fn changing_every_answer_of_a_national_survey_and_back_leaves_no_trace() {
+    let pairs = noisy_pairs(300_000);
+    let mut survey = Survey::new().unwrap();
+    survey.suggest(&pairs).unwrap();
+    ask_all(&mut survey, 0, || false);
+    let (answers, groups) = (survey.answers().unwrap(), survey.groups().unwrap());
+
+    timed("change every answer to unsure", || {
+        for answer in &answers {
+            assert_eq!(survey.change(answer.id, Reply::Unsure).unwrap(), *answer);
+        }
+    });
+    assert!(survey.groups().unwrap().is_empty());
+    assert_eq!(survey.doubts().unwrap().len(), answers.len());
+    assert_eq!(survey.open_questions().unwrap().len(), pairs.len() - answers.len());
+
+    timed("change them back", || {
+        for answer in &answers {
+            survey.change(answer.id, answer.reply).unwrap();
+        }
+    });
+    assert!(survey.answers().unwrap() == answers && survey.groups().unwrap() == groups);
+    assert_eq!(survey.next_question().unwrap(), None);
+}
+
+#[test]
 fn a_large_group_with_every_pair_suggested_is_checked() {
     let size = 1_000;
     let pair = |a, b| Question { first: RecordId(a), second: RecordId(b), score: 10 };
@@ -204,6 +230,10 @@ fn a_large_group_with_every_pair_suggested_is_checked() {
         assert!(preview.reopened == survey.open_questions().unwrap());
         survey.answer(&answer).unwrap();
     }
+
+    timed("change its middle answer", || survey.change(AnswerId(500), Reply::Different).unwrap());
+    assert_eq!((survey.groups().unwrap().len(), survey.next_question().unwrap()), (2, None));
+    timed("change it back", || survey.change(AnswerId(500), Reply::Same).unwrap());
 
     // With every pair answered too, no answer stands alone.
     for (id, pair) in (size..).zip(&pairs) {

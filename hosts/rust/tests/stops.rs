@@ -1,7 +1,7 @@
 //! Stops calls by a limit on their memory, to show what the README says becomes of the survey.
 
 use stet_sameplace::stet::{self, ErrorKind, Limits};
-use stet_sameplace::{Answer, AnswerId, Question, RecordId, Refusal, Reply, Survey};
+use stet_sameplace::{Answer, AnswerId, ChangeRefusal, Question, RecordId, Refusal, Reply, Survey};
 
 const LAST: u64 = 10_000;
 
@@ -32,6 +32,24 @@ fn an_answer_is_still_refused_if_its_chain_is_too_large_to_return() {
     let contradiction = said(LAST, 0, Reply::Different, LAST);
     let error = Limits::new().memory(1_000).run(|| survey.answer(&contradiction)).unwrap_err();
     let stet::Error::Call(error) = error else { panic!("{error}") };
+    assert_eq!((error.kind, error.handles_closed), (ErrorKind::AnswerLost, false));
+    assert!(survey.answers().unwrap() == before);
+}
+
+#[test]
+fn a_change_that_a_long_ring_refuses_leaves_the_old_reply() {
+    let mut survey = long_chain();
+    survey.answer(&said(LAST, 0, Reply::Same, LAST)).unwrap();
+    let before = survey.answers().unwrap();
+    let error = survey.change(AnswerId(LAST), Reply::Different).unwrap_err();
+    let stet::Error::Failed(ChangeRefusal::Contradiction(chain)) = error else { panic!("{error}") };
+    assert!(chain.iter().map(|link| link.answer.0).eq(0..LAST));
+    assert!(survey.answers().unwrap() == before);
+
+    // It's the same if the chain is too large to return.
+    let outcome =
+        Limits::new().memory(1_000).run(|| survey.change(AnswerId(LAST), Reply::Different));
+    let Err(stet::Error::Call(error)) = outcome else { panic!("{outcome:?}") };
     assert_eq!((error.kind, error.handles_closed), (ErrorKind::AnswerLost, false));
     assert!(survey.answers().unwrap() == before);
 }
