@@ -239,13 +239,46 @@ export fn Survey.withdraw(edit self, id: AnswerId) -> Answer fails NoSuchAnswer 
 // it had always had the new reply. One that contradicts the other answers is refused, and the old
 // reply stands.
 export fn Survey.change(edit self, id: AnswerId, reply: Reply) -> Answer fails ChangeRefusal {
+  spec before = (old self).standing()
+  spec others = without(before, id)
+
   claim never panics
 
+  // **Contradictions are refused and traced,** and nothing else is refused but a missing answer.
+  claim fails == (not before.has(id) or rule_out(others, Answer { ..before[id], reply }))
+  claim if not before.has(id) { fails ChangeRefusal.no_such_answer(_) }
+  claim if fails ChangeRefusal.no_such_answer(missing) { missing == id and not before.has(id) }
+  claim if fails ChangeRefusal.contradiction(chain) {
+    before.get(id) is some(answer) and is_best_chain(others, chain, answer.first, answer.second)
+  }
+
+  // **The old reply leaves no trace,** since the other claims depend on the answers that stand.
+  claim if fails {
+    @standing() == before
+  } else {
+    before.get(id) == result and @standing().get(id) == Answer { ..result, reply }
+  }
+
+  claim if before.get(id) is some(answer) and answer.reply == reply {
+    succeeds and identical(self, old self)
+  }
+
+  // **No other answer is altered or withdrawn,** and no score changes.
+  claim every other: AnswerId { other == id or @standing().get(other) == before.get(other) }
+  claim identical(@questions.scores, old @questions.scores)
+
+  // A researcher can always fall back on "unsure".
+  claim if before.has(id) and reply is :unsure { succeeds }
+
+  // The old reply contradicts none of the others, so it can be kept or put back.
+  proof joining.none_is_ruled_out(@knowledge.groups, before, id)
   if @knowledge.book.answers.get(id) is some(answer) and answer.reply == reply { return answer }
 
   earlier = @withdraw(id) catch _ { fail ChangeRefusal.no_such_answer(id) }
+  proof joining.equal_answers_mean_the_same(@standing(), others)
   @answer(Answer { ..earlier, reply }) catch refusal {
     :contradiction(chain) = refusal else panic("a withdrawn answer's id is free")
+    proof searching.best_chain_stays_best(@standing(), others, chain, earlier.first, earlier.second)
     @answer(earlier) catch _ { panic("an answer that stood contradicts none of the others") }
     fail ChangeRefusal.contradiction(chain)
   }

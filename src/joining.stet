@@ -3,7 +3,7 @@
 import ./answers { Answer, AnswerId, RecordId }
 import ./groups { Groups }
 import ./meaning {
-  Answers, Path, are_apart, are_joined, is_about, is_added, is_open, is_path, is_put_off,
+  Answers, Path, are_apart, are_joined, is_about, is_added, is_open, is_path, is_put_off, rule_out,
   stands_alone, was_said, without,
 }
 
@@ -338,4 +338,15 @@ pub proof fn sides_are_within_groups(answers: Answers) {
   claim every id: AnswerId, a: RecordId, b: RecordId {
     if are_joined(without(answers, id), a, b) { are_joined(answers, a, b) }
   }
+}
+
+// No standing answer contradicts the others.
+pub proof fn none_is_ruled_out(groups: Groups, answers: Answers, id: AnswerId) {
+  require follows_answers(groups, answers),
+    is_supported(groups, answers),
+    keeps_apart(groups, answers)
+  claim if answers.get(id) is some(answer) { not rule_out(without(answers, id), answer) }
+
+  groups_are_exact(groups, answers)
+  sides_are_within_groups(answers)
 }

@@ -246,3 +246,20 @@ pub proof fn best_chain_is_unique(
 
   weight_decides(these, one, other, a, b)
 }
+
+// Which chain is best doesn't depend on the answers' order in the map.
+pub proof fn best_chain_stays_best(
+  these: Answers,
+  those: Answers,
+  chain: [Link],
+  a: RecordId,
+  b: RecordId,
+) {
+  require these == those, are_joined(these, a, b) == are_joined(those, a, b)
+  require is_best_chain(these, chain, a, b)
+  claim is_best_chain(those, chain, a, b)
+
+  prove every other: Chain {
+    explains(these, other.links, a, b) == explains(those, other.links, a, b)
+  }
+}
