@@ -3,7 +3,8 @@
 A library, called from Rust, that works out which historical name records mean one place. Your
 program keeps the records and scores the pairs that look alike. The library chooses which pair to
 ask a researcher about, infers what it can from the answers, and shows the chain of answers behind
-each inference. It points out the answers that may be slips, and any answer can be withdrawn.
+each inference. It points out the answers that may be slips, and an answer can be changed or
+withdrawn.
 
 ## Try it
 
@@ -14,8 +15,9 @@ cargo run --manifest-path hosts/rust/Cargo.toml
 
 That builds the crate, and runs a small caller that asks you about nine made-up records.
 [hosts/rust/tests/session.txt](hosts/rust/tests/session.txt) shows what it prints in a session.
-Beside it, [put_off.txt](hosts/rust/tests/put_off.txt) shows one with "unsure" answers, and
-[checking.txt](hosts/rust/tests/checking.txt) one that uses `check SCORE` and `preview N`.
+Beside it, [put_off.txt](hosts/rust/tests/put_off.txt) shows one with "unsure" answers,
+[checking.txt](hosts/rust/tests/checking.txt) one that uses `check SCORE` and `preview N`, and
+[changing.txt](hosts/rust/tests/changing.txt) one that uses `change N REPLY`.
 
 ## Use it
 
@@ -64,6 +66,7 @@ fn main() -> Result<(), Box<dyn std::error::Error>> {
 | `suggest(pairs)` | Adds scored pairs to ask about, or scores them again |
 | `next_question()` | The open pair with the highest score, if there is one. Put-off pairs come last |
 | `answer(answer)` | Takes in same, different or unsure about any pair, or refuses it |
+| `change(id, reply)` | Gives an answer another reply and returns it as it was, or refuses that |
 | `withdraw(id)` | Takes an answer back |
 | `if_withdrawn(id)` | What that would undo: the answer's sides, and the pairs that would reopen |
 | `suspects(likely)` | The answers that deserve a second look |
@@ -80,15 +83,23 @@ An open pair is **put off** while a standing "unsure" answer has one record in e
 It's still asked, since another spelling may settle it, but only when no other question is left. So
 if `doubts_between` isn't empty for the next question, only put-off questions remain, and the
 researcher can stop. The very pair that someone was unsure of isn't asked again until that answer is
-withdrawn.
+changed or withdrawn.
 
 An answer that contradicts earlier ones is refused, and nothing is inferred from it. To leave a
 dispute open, keep the refused answer yourself.
 
+A changed answer keeps its id and its records. **A change is refused too if the new reply contradicts
+the other answers.** It fails with `ChangeRefusal::Contradiction` and their chain, and the old reply
+stands. So to reverse a slip that was given twice, first withdraw one of the two, or change it to
+"unsure", which is never refused. A missing id gives `ChangeRefusal::NoSuchAnswer`.
+
 The library saves nothing. To carry on later, store `answers()` and the latest score of each pair,
 and give them to a new survey in any order. Or store each answer once it's accepted, and **delete it
 when it's withdrawn.** Otherwise the new survey would take the withdrawn answer, and might refuse its
-correction.
+correction. For the same reason, **overwrite the stored reply when a change succeeds,** under the same
+id, and leave it alone when a change is refused. Don't store the change as a second answer, since a
+new survey refuses an id that's in use. The survey forgets the old reply, so if your notes need it,
+keep what `change` returns apart from the stored answers.
 
 The likeliest pairs are asked first, since groups that grow early let one answer settle many pairs.
 In a simulated survey of 300,000 records and 1.35 million noisily scored pairs, that took 277,088
@@ -103,7 +114,8 @@ questions where 250 would do. Use whatever else you know, such as the parish.
 Loading those pairs and taking all of the answers took about 3 seconds, and the whole test about
 550 MB. With the unsure records, it took about 4 seconds. A withdrawal or a chain only looks at the
 groups involved, with their answers and pairs. Withdrawing from a chain of 100,000 records took
-50 ms, and from a group of 1,000 with every pair suggested, about 35 ms.
+50 ms, and from a group of 1,000 with every pair suggested, about 35 ms. A change is a withdrawal
+and an answer, and takes about as long as the two, even if it's refused.
 
 ## Check for slips
 
@@ -116,9 +128,9 @@ a suggested pair looks like one place if it scores at least that, and otherwise 
 with a record in each side then counts for the answer or against it. A **suspect** is an answer that
 stands alone and has more pairs against it than for it. The greatest lead is listed first.
 
-In a round of checking, the researcher withdraws each suspect that's wrong, and gives each that's
-right again under a new id, so that neither stands alone. Either can change the list, so ask for it
-again afterward.
+In a round of checking, the researcher changes or withdraws each suspect that's wrong, and gives each
+that's right again under a new id, so that neither stands alone. Any of those can change the list, so
+ask for it again afterward.
 
 ```rust
 use stet_sameplace::{Answer, AnswerId, Question, RecordId, Reply, Survey};
@@ -130,14 +142,14 @@ fn main() -> Result<(), Box<dyn std::error::Error>> {
     };
     let mut survey = Survey::new()?;
     survey.suggest(&[pair(1, 2, 90), pair(3, 4, 90), pair(2, 3, 70), pair(5, 6, 50)])?;
-    survey.suggest(&[pair(2, 4, 40), pair(1, 3, 30), pair(1, 4, 20)])?;
-    for answer in [same(1, 1, 2), same(2, 3, 4), same(3, 3, 2), same(4, 5, 6)] {
+    survey.suggest(&[pair(2, 4, 40), pair(1, 3, 30), pair(1, 4, 20), pair(7, 8, 10)])?;
+    for answer in [same(1, 1, 2), same(2, 3, 4), same(3, 3, 2), same(4, 5, 6), same(5, 7, 8)] {
         survey.answer(&answer)?;
     }
 
     // Three of the four pairs across answer 3 look like two places.
     let suspects = survey.suspects(60)?;
-    assert_eq!(suspects.iter().map(|each| each.answer.id.0).collect::<Vec<_>>(), [3, 1, 2, 4]);
+    assert_eq!(suspects.iter().map(|each| each.answer.id.0).collect::<Vec<_>>(), [3, 1, 2, 4, 5]);
     assert_eq!((suspects[0].pairs_against, suspects[0].pairs_for), (3, 1));
 
     // Show the researcher what withdrawing it would undo.
@@ -150,9 +162,14 @@ fn main() -> Result<(), Box<dyn std::error::Error>> {
     survey.withdraw(AnswerId(3))?;
     assert_eq!(survey.open_questions()?, preview.reopened);
 
+    // Answer 5 was a slip too, and the researcher knows the right reply. It keeps its number.
+    let earlier = survey.change(AnswerId(5), Reply::Different)?;
+    assert_eq!(earlier, same(5, 7, 8));
+    assert!(survey.answers()?.contains(&Answer { reply: Reply::Different, ..earlier }));
+
     // The suspect that's left is right, so the researcher gives it again.
     let right = survey.suspects(60)?[0].answer;
-    survey.answer(&Answer { id: AnswerId(5), ..right })?;
+    survey.answer(&Answer { id: AnswerId(6), ..right })?;
     assert!(survey.suspects(60)?.is_empty());
     Ok(())
 }
@@ -207,6 +224,12 @@ claims are in [sameplace.stet](sameplace.stet), [src/foresight.stet](src/foresig
 - A withdrawal removes just that answer, and leaves no trace. Two surveys with the same standing
   answers and scores give the same result from every call that reads them, down to which of several
   equally short chains is shown.
+- A change gives just that answer the new reply, with the same id and records in the same order, and
+  returns it as it was. No other answer and no score changes. So the old reply leaves no trace: every
+  call that reads the survey gives what a new one would, with those answers and scores. Giving the
+  reply that it has succeeds, and changes nothing.
+- A change is refused exactly when no such answer stands, or the other answers settle the opposite. It
+  then names the id, or gives a shortest chain of those others, and the same answers stand as before.
 - `if_withdrawn` shows what `withdraw` then does. Its pairs are just those that `open_questions`
   gains, in the same order. It has sides exactly when the answer isn't "unsure" and its records become
   unknown to each other, and they're those records' new groups. It fails exactly when `withdraw` would.
@@ -222,11 +245,11 @@ claims are in [sameplace.stet](sameplace.stet), [src/foresight.stet](src/foresig
 ### Where the proofs stop
 
 - The proofs don't cover running out of memory or time. If `Limits` that you set stop `suggest`,
-  `answer` or `withdraw`, **the survey may be closed, and all that it held lost.** The error's
-  `handles_closed` says so. So keep your stored answers up to date as you go, and build it again from
-  them. A call that only reads leaves it open.
-- If a refusal's chain doesn't fit in your memory limit, `answer` gives `AnswerLost` in its place. The
-  answer was still refused.
+  `answer`, `change` or `withdraw`, **the survey may be closed, and all that it held lost.** The
+  error's `handles_closed` says so. So keep your stored answers up to date as you go, and build it
+  again from them. A call that only reads leaves it open.
+- If a refusal's chain doesn't fit in your memory limit, `answer` or `change` gives `AnswerLost` in
+  its place. The answer or the change was still refused.
 - The proofs rely on the claims of Stet's own lists, maps and sorts.
 
 ## What's only tested
@@ -239,4 +262,4 @@ claims are in [sameplace.stet](sameplace.stet), [src/foresight.stet](src/foresig
 
 The tests also compare the library with a model that tries every way of giving six records their
 places. Longer runs with 24 records compare it with a plain search, with a survey that never had the
-withdrawn answers, and with what really withdrawing each answer does.
+withdrawn answers or the old replies, and with what really withdrawing each answer does.

@@ -30,7 +30,7 @@ pub type Survey { knowledge: Knowledge, questions: Questions }
   claim @questions.has_every_open(@knowledge.book.answers)
   claim @questions.starts_right(@knowledge.book.answers)
 
-// The answers that have been given and not withdrawn.
+// The answers that have been given and not withdrawn, each with its latest reply.
 spec fn Survey.standing(self) -> Answers { @knowledge.book.answers }
 
 // Starts a survey in which every record is in a group of its own.
