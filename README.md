@@ -197,8 +197,11 @@ about as long. It doesn't show pairs that are open already and would only stop b
 
 ## What's proved
 
-These hold after any series of calls. [src/meaning.stet](src/meaning.stet) defines the terms, and the
-claims are in [sameplace.stet](sameplace.stet), [src/foresight.stet](src/foresight.stet),
+These hold after any series of calls. An answer **stands**, with its latest reply, from when it's
+accepted until it's withdrawn. A pair is **settled** if its records are in one group or are known to
+differ. A suggested pair is **open** if it isn't settled and has no standing "unsure" answer of its
+own. [src/meaning.stet](src/meaning.stet) has the exact definitions, and the claims are in
+[sameplace.stet](sameplace.stet), [src/foresight.stet](src/foresight.stet),
 [src/history.stet](src/history.stet) and [src/worlds.stet](src/worlds.stet).
 
 - Two records are in one group exactly when a chain of standing "same" answers joins them. They're
@@ -206,13 +209,12 @@ claims are in [sameplace.stet](sameplace.stet), [src/foresight.stet](src/foresig
   neither.
 - If the answers are true, so is every inference. And nothing more could be inferred: an unknown pair
   could be one place or two, with every answer still true.
-- `groups` lists exactly the groups of two or more records. `different_from` lists exactly those that
-  are known to differ from the record's, each one whole.
-- The next question is a suggested pair that the answers don't settle and that nobody was unsure of.
-  There's no next question only when no such pair is left. `open_questions` lists those pairs and no
-  others, whether or not they're put off, with their latest scores. It starts with the next question.
-- The next question is a put-off pair only when every open pair is. No open pair has a higher score,
-  unless that pair is put off and the next question isn't.
+- `groups` lists exactly the groups of two or more records. `different_from` lists exactly the groups
+  that are known to differ from the record's, including groups of one. Each group is listed whole.
+- The next question is an open pair, and there is one while any pair is open. `open_questions` lists
+  exactly the open pairs, with their latest scores, and starts with the next question.
+- Put-off pairs come after all the other open pairs. Within each of those two parts, higher scores
+  come first, and then lower ids.
 - An unsure answer changes no group and no known difference. `doubts` lists exactly those whose pairs
   are still unsettled, and `doubts_between` exactly those of them that link the two groups. For an
   open pair, it's empty exactly when the pair isn't put off. For a settled pair, it's always empty.
@@ -226,20 +228,20 @@ claims are in [sameplace.stet](sameplace.stet), [src/foresight.stet](src/foresig
   equally short chains is shown.
 - A change gives just that answer the new reply, with the same id and records in the same order, and
   returns it as it was. No other answer and no score changes. So the old reply leaves no trace: every
-  call that reads the survey gives what a new one would, with those answers and scores. Giving the
-  reply that it has succeeds, and changes nothing.
+  call that reads the survey gives what a new one would, with those answers and scores. Giving an
+  answer the reply that it already has succeeds, and changes nothing.
 - A change is refused exactly when no such answer stands, or the other answers settle the opposite. It
   then names the id, or gives a shortest chain of those others, and the same answers stand as before.
 - `if_withdrawn` shows what `withdraw` then does. Its pairs are just those that `open_questions`
-  gains, in the same order. It has sides exactly when the answer isn't "unsure" and its records become
-  unknown to each other, and they're those records' new groups. It fails exactly when `withdraw` would.
-- `suspects` lists every suspect and nothing else, as it was given and with the right counts, in order
-  of lead and then of id. It never lists an answer that stands twice, or one that all the scores agree
-  with. Both calls only read the survey, and the compiler lets neither change it.
+  gains, in the same order. It gives sides exactly when the answer stands alone, and they're the
+  groups that its two records then have. It fails exactly when `withdraw` would.
+- `suspects` lists every suspect and nothing else, as it was given and with the right counts. The
+  greatest lead comes first, and then the lower id. It never lists an answer that another standing
+  answer repeats, or one that all the scores agree with.
+- `if_withdrawn` and `suspects` only read the survey. The compiler lets neither change it.
 - A new survey accepts all of another's standing answers, in any order.
-- No list repeats an item. Apart from suspects, records and answers are in order of id, and groups in
-  order of their lowest ids. Questions that are put off follow the others, and each part is in order
-  of score and then of ids.
+- No list repeats an item. A group's records are in order of id, and so are `answers`, `doubts` and
+  `doubts_between`. Groups are in order of their lowest ids.
 - Every call ends, and none can panic.
 
 ### Where the proofs stop
