@@ -43,8 +43,8 @@
 - When the small caller asks a put-off pair, it says so, and gives the numbers of those answers.
 - The very pair that someone was unsure of isn't asked again while that "unsure" stands.
 - An answer that contradicts earlier ones is refused, and nothing is inferred from it.
-- An edit that the caller's limits stop may close the survey. The caller builds it again from stored
-  answers.
+- An edit that the caller's limits or the system's memory limit stop may close the survey, even if it
+  would have been refused. The caller builds it again from stored answers.
 - Any id is a record, in a group of its own until an answer says otherwise. The library can't tell a
   mistyped id from a real one, so the caller checks that.
 - A record is the same as itself. That pair is never asked, and "different" about it is refused with

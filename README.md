@@ -101,6 +101,19 @@ id, and leave it alone when a change is refused. Don't store the change as a sec
 new survey refuses an id that's in use. The survey forgets the old reply, so if your notes need it,
 keep what `change` returns apart from the stored answers.
 
+**Store as you go, since running out of memory can close a survey and lose all that it held.** The
+system's own memory limit can do that even if you set no `Limits`. It can happen in `suggest`, `answer`,
+`change` or `withdraw`, and even in an edit that would have been refused.
+
+- **To tell,** look at `handles_closed` in the call's `stet::CallError`. `suggest` returns that itself,
+  and the other three return it in `stet::Error::Call`. Its kind is `TooLarge`, and its message names
+  `Limits::memory` whichever limit was reached. Every later call fails with the kind `HandleClosed`.
+- **To recover,** drop the survey, and give your stored answers and scores to a new one. The edit that
+  was stopped wasn't accepted, so don't store it. Free some memory or raise the limit before you try it
+  again.
+
+If the system ends your whole program instead, recover in the same way when it next starts.
+
 The likeliest pairs are asked first, since groups that grow early let one answer settle many pairs.
 In a simulated survey of 300,000 records and 1.35 million noisily scored pairs, that took 277,088
 questions, where the fewest possible is 270,000. Random scores took 408,847. When 5% of the records
@@ -246,10 +259,9 @@ own. [src/meaning.stet](src/meaning.stet) has the exact definitions, and the cla
 
 ### Where the proofs stop
 
-- The proofs don't cover running out of memory or time. If `Limits` that you set stop `suggest`,
-  `answer`, `change` or `withdraw`, **the survey may be closed, and all that it held lost.** The
-  error's `handles_closed` says so. So keep your stored answers up to date as you go, and build it
-  again from them. A call that only reads leaves it open.
+- The proofs don't cover running out of memory or time. If the system's memory limit, or `Limits` that
+  you set, stop an edit, **the survey may be closed, and all that it held lost.** [Use it](#use-it) says
+  how to tell and recover. A call that only reads leaves it open.
 - If a refusal's chain doesn't fit in your memory limit, `answer` or `change` gives `AnswerLost` in
   its place. The answer or the change was still refused.
 - The proofs rely on the claims of Stet's own lists, maps and sorts.
@@ -260,7 +272,8 @@ own. [src/meaning.stet](src/meaning.stet) has the exact definitions, and the cla
   how long calls take.
 - The wording of errors.
 - The Rust caller, the passing of values to and from Rust, and what a stopped call does to a survey.
-  `sh test/hosts.sh` runs those tests, and the examples above.
+  `sh test/hosts.sh` runs those tests, and the examples above. They stop calls by `Limits`. The
+  system's own memory limit was only tried by hand.
 
 The tests also compare the library with a model that tries every way of giving six records their
 places. Longer runs with 24 records compare it with a plain search, with a survey that never had the
