@@ -100,6 +100,51 @@ fn a_change_that_contradicts_other_answers_is_traced() {
     assert!(!printed.contains("is now"));
 }
 
+/// Returns what the caller prints in reply to these lines, without its questions.
+fn replies_to(typed: &str) -> Vec<String> {
+    let printed = run(typed);
+    let lines = printed.lines().skip(3).take_while(|&line| line != "Groups:");
+    lines.filter(|line| !line.starts_with("One place?")).map(String::from).collect()
+}
+
+#[test]
+fn the_hints_lead_to_reversing_a_confirmed_answer_under_its_number() {
+    let typed = "s\ncheck 101\ns 2 3\nchange 1 d\nchange 2 u\nchange 1 d\nchange 2 d\nwhy 2 3\n";
+    assert_eq!(
+        replies_to(typed),
+        [
+            "Noted as answer 1.",
+            "Suspects. Change or withdraw one that's wrong, and give one that's right again.",
+            "  answer 1: #2 Ballybeg (1838 map) and #3 Ballibegg (1659 census), same: \
+             1 against, 0 for",
+            "Noted as answer 2.",
+            "That contradicts these. Change the one that's wrong to unsure, and try again. \
+             You can give it its right reply afterward.",
+            "  answer 2: #2 Ballybeg (1838 map) is #3 Ballibegg (1659 census)",
+            "Answer 2 is now unsure.",
+            "Answer 1 is now different.",
+            "Answer 2 is now different.",
+            "They're different places.",
+            "  answer 1: #2 Ballybeg (1838 map) is not #3 Ballibegg (1659 census)",
+        ]
+    );
+}
+
+#[test]
+fn the_hint_for_a_refused_answer_offers_a_change() {
+    assert_eq!(
+        replies_to("s\nd 2 3\nchange 1 d\nd 2 3\nd 2 2\n"),
+        [
+            "Noted as answer 1.",
+            "That contradicts these. Change or withdraw the one that's wrong, and try again.",
+            "  answer 1: #2 Ballybeg (1838 map) is #3 Ballibegg (1659 census)",
+            "Answer 1 is now different.",
+            "Noted as answer 2.",
+            "a record can't differ from itself",
+        ]
+    );
+}
+
 #[test]
 fn bad_input_changes_nothing() {
     let printed = run("\nyes\nsame 1 10\nwhy x 1\nwithdraw 1\nwithdraw x\ndifferent 1 1\n");
