@@ -1,5 +1,6 @@
 //! Runs the caller as a researcher would.
 
+use std::collections::BTreeSet;
 use std::io::Write;
 use std::process::{Command, Stdio};
 
@@ -162,15 +163,52 @@ fn half_of_an_accented_letter_loses_no_answers() {
     assert!(printed.contains("\n  #2 Ballybeg (1838 map), #3 Ballibegg (1659 census)\n"));
 }
 
+fn draw_below(state: &mut u64, limit: usize) -> usize {
+    *state = state.wrapping_mul(6364136223846793005).wrapping_add(1442695040888963407);
+    (*state >> 33) as usize % limit
+}
+
+/// Draws a well-formed command, about so few records that they often contradict each other.
+fn draw_command(state: &mut u64) -> String {
+    let reply = ["s", "d", "u"][draw_below(state, 3)];
+    let [a, b, number] = [4, 4, 12].map(|limit| 1 + draw_below(state, limit));
+    match draw_below(state, 8) {
+        0 => format!("check {}\n", number * 10),
+        1 => format!("preview {number}\n"),
+        2 => format!("withdraw {number}\n"),
+        3..=4 => format!("change {number} {reply}\n"),
+        _ => format!("{reply} {a} {b}\n"),
+    }
+}
+
+#[test]
+fn every_hint_first_offers_a_way_that_keeps_an_answers_number() {
+    let mut hints = BTreeSet::new();
+    for seed in 0..50 {
+        let mut state = seed;
+        let replies = replies_to(&(0..60).map(|_| draw_command(&mut state)).collect::<String>());
+
+        // A hint is whatever heads a list of answers. Only `why` has another heading for one.
+        for lines in replies.windows(2) {
+            if !lines[0].starts_with(' ') && lines[1].starts_with("  answer ") {
+                hints.insert(lines[0].to_lowercase());
+            }
+        }
+    }
+
+    for hint in &hints {
+        let advice = hint.split([' ', ',', '.']).find(|word| ["change", "withdraw"].contains(word));
+        assert_eq!(advice, Some("change"), "{hint}");
+    }
+    assert_eq!(hints.len(), 3, "the sessions should reach each hint");
+}
+
 /// Draws a line of commands' words, numbers and any bytes at all.
 fn draw_line(state: &mut u64) -> Vec<u8> {
     let words = "s d u same why check preview change withdraw groups \
                  0 1 2 9 10 #3 -1 18446744073709551616 Mór";
     let words: Vec<&str> = words.split(' ').collect();
-    let mut below = |limit: usize| {
-        *state = state.wrapping_mul(6364136223846793005).wrapping_add(1442695040888963407);
-        (*state >> 33) as usize % limit
-    };
+    let mut below = |limit| draw_below(state, limit);
 
     let mut line = Vec::new();
     for _ in 0..below(5) {
