@@ -1,11 +1,7 @@
 # Notes
 
 ## Open questions about the spec
-- What should `change` do when the new reply contradicts the other answers? The ticket names only one
-  way for it to fail. But taking such a reply would break rule 5, and making room for it would break
-  rule 14. So it's refused with a chain, as `answer` would refuse it, and the old reply stands. One
-  result is that a slip that was given twice can't be reversed until one of the two is withdrawn, or
-  changed to "unsure".
+None.
 
 ## Rules that must always hold
 1. **Only answers merge.** Two records are in one group exactly when a chain of "same" answers joins
@@ -79,3 +75,5 @@
   that was to be changed.
 - The small caller's `change N REPLY` uses up no number, and prints the reply in full, even if it's the
   one that the answer had. It shows a refusal's chain as it does for a new answer.
+- The small caller's hints offer a change first, since that keeps the answer's number. For a refused
+  change, the hint is to change the wrong answer to "unsure", and give it its right reply afterward.

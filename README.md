@@ -90,8 +90,9 @@ dispute open, keep the refused answer yourself.
 
 A changed answer keeps its id and its records. **A change is refused too if the new reply contradicts
 the other answers.** It fails with `ChangeRefusal::Contradiction` and their chain, and the old reply
-stands. So to reverse a slip that was given twice, first withdraw one of the two, or change it to
-"unsure", which is never refused. A missing id gives `ChangeRefusal::NoSuchAnswer`.
+stands. So to reverse a slip that was given twice, change one of the two to "unsure", which is never
+refused, and then give each its right reply. Both keep their ids. A missing id gives
+`ChangeRefusal::NoSuchAnswer`.
 
 The library saves nothing. To carry on later, store `answers()` and the latest score of each pair,
 and give them to a new survey in any order. Or store each answer once it's accepted, and **delete it

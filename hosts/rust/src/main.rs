@@ -21,6 +21,14 @@ const PREVIEW_NEEDS: &str = "preview needs the number of an answer, as in previe
 const CHANGE_NEEDS_NUMBER: &str = "change needs the number of an answer, as in change 3 different.";
 const CHANGE_NEEDS_REPLY: &str =
     "change needs a reply: same, different or unsure (s, d or u), as in change 3 different.";
+const SUSPECTS_HINT: &str =
+    "Suspects. Change or withdraw one that's wrong, and give one that's right again.";
+const REFUSED_ANSWER_HINT: &str =
+    "That contradicts these. Change or withdraw the one that's wrong, and try again.";
+// The right reply might be refused in its turn, but "unsure" never is.
+const REFUSED_CHANGE_HINT: &str = "\
+That contradicts these. Change the one that's wrong to unsure, and try again. \
+You can give it its right reply afterward.";
 
 fn main() -> Result<()> {
     let mut session = Session { survey: Survey::new()?, answers_given: 0 };
@@ -94,7 +102,8 @@ impl Session {
                 println!("Noted as answer {}.", id.0);
             }
             Err(stet::Error::Failed(Refusal::Contradiction(chain))) if !chain.is_empty() => {
-                print_contradiction(&chain)
+                println!("{REFUSED_ANSWER_HINT}");
+                print_chain(&chain);
             }
             Err(other) => return Err(other.into()),
         }
@@ -105,7 +114,8 @@ impl Session {
         match self.survey.change(id, reply) {
             Ok(_) => println!("Answer {} is now {}.", id.0, name_reply(reply)),
             Err(stet::Error::Failed(ChangeRefusal::Contradiction(chain))) if !chain.is_empty() => {
-                print_contradiction(&chain)
+                println!("{REFUSED_CHANGE_HINT}");
+                print_chain(&chain);
             }
             Err(other) => return Err(other.into()),
         }
@@ -130,7 +140,7 @@ impl Session {
             println!("There are no suspects.");
             return Ok(());
         }
-        println!("Suspects. Withdraw one that's wrong, and give one that's right again.");
+        println!("{SUSPECTS_HINT}");
         for Suspect { answer, pairs_against, pairs_for } in suspects {
             let reply = name_reply(answer.reply);
             let (first, second) = (describe(answer.first), describe(answer.second));
@@ -199,11 +209,6 @@ fn print_put_off(doubts: &[Answer]) {
 
 fn print_group(group: &[RecordId]) {
     println!("  {}", group.iter().copied().map(describe).collect::<Vec<_>>().join(", "));
-}
-
-fn print_contradiction(chain: &[Link]) {
-    println!("That contradicts these. Withdraw the one that's wrong, and try again.");
-    print_chain(chain);
 }
 
 fn print_chain(chain: &[Link]) {

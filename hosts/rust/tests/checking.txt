@@ -16,7 +16,7 @@ Noted as answer 6.
 One place? #6 Knockmore (1838 map) and #9 Kilmore (1838 map)
 Noted as answer 7.
 Nothing is left to ask.
-Suspects. Withdraw one that's wrong, and give one that's right again.
+Suspects. Change or withdraw one that's wrong, and give one that's right again.
   answer 5: #8 Cill Mhór (local speaker) and #9 Kilmore (1838 map), same: 3 against, 1 for
   answer 7: #6 Knockmore (1838 map) and #9 Kilmore (1838 map), same: 4 against, 2 for
   answer 4: #2 Ballybeg (1838 map) and #4 Ballybog (1780 rental), different: 2 against, 1 for

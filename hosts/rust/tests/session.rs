@@ -92,7 +92,8 @@ fn change_takes_each_reply_in_full_or_by_its_letter() {
 fn a_change_that_contradicts_other_answers_is_traced() {
     let printed = run("s\nsame 3 4\nsame 2 4\nchange 3 d\nwhy 2 4\nsame 1 1\nchange 4 d\n");
     assert!(printed.contains(
-        "\nThat contradicts these. Withdraw the one that's wrong, and try again.\n  \
+        "\nThat contradicts these. Change the one that's wrong to unsure, and try again. \
+         You can give it its right reply afterward.\n  \
          answer 1: #2 Ballybeg (1838 map) is #3 Ballibegg (1659 census)\n  \
          answer 2: #3 Ballibegg (1659 census) is #4 Ballybog (1780 rental)\n"
     ));

@@ -16,7 +16,7 @@ Noted as answer 6.
 One place? #6 Knockmore (1838 map) and #9 Kilmore (1838 map)
 Noted as answer 7.
 Nothing is left to ask.
-That contradicts these. Withdraw the one that's wrong, and try again.
+That contradicts these. Change or withdraw the one that's wrong, and try again.
   answer 1: #3 Ballibegg (1659 census) is #2 Ballybeg (1838 map)
   answer 4: #2 Ballybeg (1838 map) is #4 Ballybog (1780 rental)
 Nothing is left to ask.
