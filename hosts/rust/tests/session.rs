@@ -148,6 +148,18 @@ fn the_hint_for_a_refused_answer_offers_a_change() {
 }
 
 #[test]
+fn withdraw_says_what_it_needs() {
+    let typed = "s\nwithdraw x\nwithdraw -1\nwithdraw 99999999999999999999999\n\
+                 withdraw 9\nwithdraw 1\n";
+    let needs = "withdraw needs the number of an answer, as in withdraw 3.";
+    let missing = "there's no answer 9 to withdraw";
+    assert_eq!(
+        replies_to(typed),
+        ["Noted as answer 1.", needs, needs, needs, missing, "Withdrew answer 1."]
+    );
+}
+
+#[test]
 fn bad_input_changes_nothing() {
     let printed = run("\nyes\nsame 1 10\nwhy x 1\nwithdraw 1\nwithdraw x\ndifferent 1 1\n");
     for message in ["no record 10.", "no record x.", "no answer 1 to", "differ from itself"] {
