@@ -248,3 +248,35 @@ fn only_quit_ends_a_session_early() {
         assert!(printed.lines().last().unwrap().starts_with("Pairs still open"), "seed {seed}");
     }
 }
+
+#[test]
+fn a_word_that_is_no_number_gets_a_reply_that_says_what_is_wrong() {
+    let commands = [
+        "check _",
+        "preview _",
+        "change _ s",
+        "withdraw _",
+        "why _ 1",
+        "why 1 _",
+        "s _ 1",
+        "s 1 _",
+    ];
+    let pieces = ["x", "ó", ".", ",", "--", "99999999999999999999"];
+    let mut state = 0;
+    for command in commands.repeat(20) {
+        let piece = pieces[draw_below(&mut state, pieces.len())];
+        let [before, after] = [(); 2].map(|_| ["", "1", "-7"][draw_below(&mut state, 3)]);
+        let word = format!("{before}{piece}{after}");
+
+        // It says what the command needs, with an example, or names the record that's missing.
+        let name = command.split(' ').next().unwrap();
+        let typed = command.replace('_', &word);
+        let [reply] = &replies_to(&typed)[..] else { panic!("{typed} should get one line") };
+        let has_example = reply.contains(&format!(", as in {name} "));
+        assert!(
+            (reply.starts_with(&format!("{name} needs ")) && has_example)
+                || *reply == format!("There's no record {word}."),
+            "{typed}: {reply}"
+        );
+    }
+}
