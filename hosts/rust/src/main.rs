@@ -18,6 +18,7 @@ You can also type: why A B, check SCORE, preview N, change N REPLY, withdraw N, 
 const CHECK_NEEDS: &str =
     "check needs a whole number: the lowest score that looks like one place, as in check 70.";
 const PREVIEW_NEEDS: &str = "preview needs the number of an answer, as in preview 3.";
+const WITHDRAW_NEEDS: &str = "withdraw needs the number of an answer, as in withdraw 3.";
 const CHANGE_NEEDS_NUMBER: &str = "change needs the number of an answer, as in change 3 different.";
 const CHANGE_NEEDS_REPLY: &str =
     "change needs a reply: same, different or unsure (s, d or u), as in change 3 different.";
@@ -80,7 +81,8 @@ impl Session {
                 self.change(id, parse_reply(word).or(Err(CHANGE_NEEDS_REPLY))?)
             }
             ["withdraw", number] => {
-                let answer = self.survey.withdraw(AnswerId(number.parse()?))?;
+                let id = AnswerId(number.parse().or(Err(WITHDRAW_NEEDS))?);
+                let answer = self.survey.withdraw(id)?;
                 println!("Withdrew answer {}.", answer.id.0);
                 Ok(())
             }
