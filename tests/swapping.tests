@@ -1,6 +1,9 @@
 // Swaps the two records of a "different" or an "unsure" answer.
 
-import ../src/answers { AnswerId, Preview }
+import random
+import sim
+import ../sameplace { Survey }
+import ../src/answers { Answer, AnswerId, Preview, Reply }
 import ./helpers { question, said, scored_survey, sides }
 
 test "an answer keeps its records in their order, and the same pairs reopen in either" {
@@ -19,4 +22,86 @@ test "an answer keeps its records in their order, and the same pairs reopen in e
 
   expect survey.withdraw(AnswerId(3)) == said(3, first, :unsure, second)
   expect survey.open_questions() == across[..] + [question(5, 6, 10)]
+}
+
+// The tests below measure work by the bytes that a call allocates, which a busy machine doesn't
+// change. Going through a group, or a record's pairs or answers, makes a list of them.
+
+// This covers a call's fixed costs. A list of 300 records alone takes more.
+const few_bytes = 2_000
+
+fn draw_count(edit rng: random.Rng) -> Int { [0, 3, 300][rng.below(3)] }
+
+// Makes a group that starts at record `base`, as a chain or a star. It has few or many members,
+// pairs with outsiders and answers about outsiders, in any mix. Returns one of its members.
+fn draw_group(edit rng: random.Rng, edit survey: Survey, base: Int) -> Int {
+  (size, is_star) = (1 + draw_count(edit rng), rng.below(2) == 0)
+  for member in base + 1..base + size {
+    survey.answer(said(member, if is_star { base } else { member - 1 }, :same, member))
+  }
+
+  hub = base + if rng.below(2) == 0 { 0 } else { rng.below(size) }
+  survey.suggest(List.filled_by(draw_count(edit rng), n => question(hub, base + 1000 + n, 50)))
+  for outsider in base + 2000..base + 2000 + draw_count(edit rng) {
+    survey.answer(
+      said(outsider, hub, if rng.below(2) == 0 { :different } else { :unsure }, outsider)
+    )
+  }
+
+  if rng.below(2) == 0 { hub } else { base + rng.below(size) }
+}
+
+// Returns the work of changing an answer to this reply, or else of withdrawing it.
+fn work_of_edit(take survey: Survey, answer: Answer, reply: Reply?) -> Int {
+  survey.answer(answer)
+
+  // The first try grows any table that's full, so only the second counts.
+  _ = edit_and_restore(edit survey, answer, reply)
+  edit_and_restore(edit survey, answer, reply)
+}
+
+fn edit_and_restore(edit survey: Survey, answer: Answer, reply: Reply?) -> Int {
+  work = sim.bytes_allocated(() => {
+    _ = if reply is some(new) { survey.change(answer.id, new) } else { survey.withdraw(answer.id) }
+  })
+
+  if reply is none { survey.answer(answer) } else { _ = survey.change(answer.id, answer.reply) }
+  work
+}
+
+fn work_of_preview(take survey: Survey, answer: Answer) -> Int {
+  survey.answer(answer)
+  sim.bytes_allocated(() => { _ = survey.if_withdrawn(answer.id) })
+}
+
+fn expect_about_equal(one: Int, other: Int) {
+  expect max(one, other) <= min(one, other) * 5 / 4 + few_bytes
+}
+
+const edits: List<Reply?> = [none, :same, :different, :unsure]
+
+test "swapping an answer's records hardly changes the work of an edit or a preview" (seed: u64) {
+  set_time_limit(120s)
+  var rng = random.new(seed), survey = Survey.new()
+  (a, b) = (draw_group(edit rng, edit survey, 10_000), draw_group(edit rng, edit survey, 20_000))
+  survey.suggest([question(a, b, 50), question(10_000, 20_000, 50)])
+  for reply in [Reply.different, :unsure] {
+    (one, other) = (said(0, a, reply, b), said(0, b, reply, a))
+    expect_about_equal(work_of_preview(survey, one), work_of_preview(survey, other))
+    for new in edits {
+      expect_about_equal(work_of_edit(survey, one, new), work_of_edit(survey, other, new))
+    }
+  }
+}
+
+test "editing an answer about a lone record is little work, whatever the other is" (seed: u64) {
+  set_time_limit(120s)
+  var rng = random.new(seed), survey = Survey.new()
+  (lone, other) = ([1, 30_000][rng.below(2)], draw_group(edit rng, edit survey, 10_000))
+  survey.suggest([question(lone, other, 50)])
+  for reply in [Reply.different, :unsure] {
+    for answer in [said(0, lone, reply, other), said(0, other, reply, lone)] {
+      for new in edits { expect work_of_edit(survey, answer, new) <= few_bytes }
+    }
+  }
 }
