@@ -26,6 +26,10 @@ None.
 13. **Once an answer is changed, its old reply leaves no trace.** The survey is just like a new one with
     the same scores and the answers that now stand.
 14. **Changing one answer never alters or withdraws another,** and changes no score.
+15. **Swapping the two records of an "unsure" or a "different" answer hardly changes how long it takes
+    to withdraw or change it.**
+16. **An answer keeps its records in the order that I gave them,** and a preview's sides follow that
+    order.
 
 ## Other rules
 - An open pair is put off while a standing "unsure" answer has one record in each of its two groups,

@@ -128,8 +128,10 @@ questions where 250 would do. Use whatever else you know, such as the parish.
 Loading those pairs and taking all of the answers took about 3 seconds, and the whole test about
 550 MB. With the unsure records, it took about 4 seconds. A withdrawal or a chain only looks at the
 groups involved, with their answers and pairs. Withdrawing from a chain of 100,000 records took
-50 ms, and from a group of 1,000 with every pair suggested, about 35 ms. A change is a withdrawal
-and an answer, and takes about as long as the two, even if it's refused.
+50 ms, and from a group of 1,000 with every pair suggested, about 35 ms. Those were "same" answers.
+Withdrawing an "unsure" or a "different" answer only goes through the one of its two groups that has
+fewer records and pairs, whichever you named first. A change is a withdrawal and an answer, and takes
+about as long as the two, even if it's refused.
 
 ## Check for slips
 

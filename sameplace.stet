@@ -221,16 +221,24 @@ export fn Survey.withdraw(edit self, id: AnswerId) -> Answer fails NoSuchAnswer 
 
   answer = @knowledge.book.answers.get(id) else fail NoSuchAnswer { id }
 
-  // Whatever this answer helped to settle or to put off has a record in this group.
-  affected = @knowledge.groups.members(answer.first)
-  @knowledge.remove(answer)
+  // Whatever a "same" answer helped to settle or to put off has a record in its group. For any
+  // other answer, it has a record in each of its two groups.
+  if answer.reply is :same {
+    members = @knowledge.groups.members(answer.first)
+    @knowledge.remove(answer)
+    @questions.reopen(members, @knowledge)
+  } else {
+    across = @questions.pairs_across(@knowledge.groups, answer.first, answer.second)
+    @knowledge.remove(answer)
+    @questions.reopen_pairs(across, @knowledge)
+  }
+
   proof joining.removing_opens_little(
     old @knowledge.groups,
     old @knowledge.book.answers,
     answer,
     @knowledge.book.answers,
   )
-  @questions.reopen(affected, @knowledge)
   @questions.advance(@knowledge)
   answer
 }

@@ -39,6 +39,9 @@ pub fn Book.all(self) -> List<Answer> {
   @answers.values().sorted_by(answer => answer.id)
 }
 
+// Returns how many answers mention a record.
+pub fn Book.count_about(self, record: RecordId) -> Size { @mentions.count(record) }
+
 // Returns the answers that mention a record.
 pub fn Book.about_one(self, record: RecordId) -> List<Answer> {
   claim every answer: Answer {

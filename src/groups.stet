@@ -43,10 +43,19 @@ pub fn Groups.members(self, record: RecordId) -> Members {
   claim every other: RecordId { result.has(other) == @are_together(record, other) }
   claim are_records_in_order(result)
 
+  var members = @unsorted_members(record)
+  members.sort()
+  members
+}
+
+// The same, in no particular order.
+pub fn Groups.unsorted_members(self, record: RecordId) -> Members {
+  claim every other: RecordId { result.has(other) == @are_together(record, other) }
+  claim result.all_distinct(member => member)
+
   leader = @leader(record)
   var members = @followers.values(leader)
   members.push(leader)
-  members.sort()
   members
 }
 
@@ -91,12 +100,36 @@ pub fn Groups.led_by(self, leaders: [RecordId]) -> List<List<RecordId>> {
   groups.sorted_by(group => group[0])
 }
 
+// Returns how many records are in a record's group.
+pub fn Groups.size_of(self, record: RecordId) -> Int { 1 + @followers.count(@leader(record)) }
+
 // Returns a and b, starting with the one whose group is smaller. If that's always the group that
 // moves, no record moves more than log n times.
 pub fn Groups.smaller_first(self, a: RecordId, b: RecordId) -> (RecordId, RecordId) {
   claim result == (a, b) or result == (b, a)
 
-  if @followers.count(@leader(a)) <= @followers.count(@leader(b)) { (a, b) } else { (b, a) }
+  if @size_of(a) <= @size_of(b) { (a, b) } else { (b, a) }
+}
+
+// Returns the two records, starting with the one whose group is less work to go through, if each
+// member brings `count` items with it. Finding out is no more work than that. It takes a Pair so
+// that the order in which they were named can't matter.
+pub fn Groups.lighter_first(self, pair: Pair, count: fn(RecordId) -> Size) -> (RecordId, RecordId) {
+  claim result == (pair.low, pair.high) or result == (pair.high, pair.low)
+
+  (small, large) = @smaller_first(pair.low, pair.high)
+  work = @work_of(small, count)
+  if work <= @size_of(large) or work <= @work_of(large, count) {
+    (small, large)
+  } else {
+    (large, small)
+  }
+}
+
+fn Groups.work_of(self, record: RecordId, count: fn(RecordId) -> Size) -> i128 {
+  leader = @leader(record)
+  followers = @followers.values(leader)
+  1 + i128(count(leader)) + followers.sum(follower => 1 + i128(count(follower)))
 }
 
 // Moves the whole of one record's group into the other's.

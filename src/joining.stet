@@ -282,8 +282,18 @@ pub proof fn adding_opens_nothing(groups: Groups, before: Answers, answer: Answe
   }
 }
 
-// Taking away an answer only opens or brings back pairs that have a record in its first record's
-// group.
+// The pair has a record in the answer's group if that's "same", and otherwise one in each of its
+// two groups.
+pub spec fn is_affected(groups: Groups, answer: Answer, a: RecordId, b: RecordId) -> Bool {
+  if answer.reply is :same {
+    groups.are_together(answer.first, a) or groups.are_together(answer.first, b)
+  } else {
+    not groups.are_together(a, b)
+      and groups.leaders_of(a, b) == groups.leaders_of(answer.first, answer.second)
+  }
+}
+
+// Taking away an answer opens or brings back no other pairs than those.
 pub proof fn removing_opens_little(
   groups: Groups,
   before: Answers,
@@ -294,20 +304,19 @@ pub proof fn removing_opens_little(
     is_supported(groups, before),
     is_added(after, answer, before)
   claim every a: RecordId, b: RecordId {
-    if is_open(after, a, b) and not is_open(before, a, b) {
-      groups.are_together(answer.first, a) or groups.are_together(answer.first, b)
-    }
+    if is_open(after, a, b) and not is_open(before, a, b) { is_affected(groups, answer, a, b) }
   }
 
   claim every a: RecordId, b: RecordId {
-    if is_put_off(before, a, b) and not is_put_off(after, a, b) {
-      groups.are_together(answer.first, a) or groups.are_together(answer.first, b)
+    if is_open(after, a, b) and is_put_off(before, a, b) and not is_put_off(after, a, b) {
+      is_affected(groups, answer, a, b)
     }
   }
 
   groups_are_exact(groups, before)
   prove every a: RecordId, b: RecordId {
-    if are_joined(before, a, b) and not groups.are_together(answer.first, a) {
+    if are_joined(before, a, b)
+        and (answer.reply is not :same or not groups.are_together(answer.first, a)) {
       are_joined(after, a, b)
     }
   } by {

@@ -184,7 +184,15 @@ fn Knowledge.add_and_merge(edit self, answer: Answer) {
 
   @book.add(answer)
   proof joining.adding_keeps_support(@groups, old @book.answers, answer, @book.answers)
-  (moving, staying) = @groups.smaller_first(answer.first, answer.second)
+
+  // The smaller group moves. Of two that are the same size, it's the one with fewer answers to
+  // file.
+  (moving, staying) = if @groups.size_of(answer.first) == @groups.size_of(answer.second) {
+    @groups.lighter_first(Pair(answer.first, answer.second), record => @book.count_about(record))
+  } else {
+    @groups.smaller_first(answer.first, answer.second)
+  }
+
   affected = @book.about(@groups.members(moving))
   unfile(edit @filed, affected, @groups, proof_only(@book))
   @groups.merge(moving, staying)

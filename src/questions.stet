@@ -8,6 +8,7 @@
 
 import sorted { SortedMap }
 import ./answers { Pair, Question, RecordId }
+import ./groups { Groups }
 import ./index { Index }
 import ./joining
 import ./knowledge { Knowledge }
@@ -123,6 +124,47 @@ pub fn Questions.pairs_with(self, record: RecordId) -> List<Pair> {
   }
 
   @mentions.values(record)
+}
+
+// Returns the suggested pairs that have a record in each of two records' groups, or none if that's
+// one group. It only goes through the group that's less work.
+pub fn Questions.pairs_across(self, groups: Groups, a: RecordId, b: RecordId) -> List<Pair> {
+  claim every pair: Pair {
+    result.has(pair)
+      == (@scores.has(pair)
+        and not groups.are_together(a, b)
+        and groups.leaders_of(pair.low, pair.high) == groups.leaders_of(a, b))
+  }
+
+  if groups.are_together(a, b) { return [] }
+  (near, far) = groups.lighter_first(Pair(a, b), record => @mentions.count(record))
+  far_leader = groups.leader(far)
+  var found = List<Pair>()
+  members = groups.unsorted_members(near)
+  for at, member in members {
+    invariant every pair: Pair {
+      found.has(pair)
+        == (@scores.has(pair)
+          and groups.leaders_of(pair.low, pair.high) == groups.leaders_of(a, b)
+          and (members[..at].has(pair.low) or members[..at].has(pair.high)))
+    }
+
+    spec before = found
+    pairs = @mentions.values(member)
+    for index, pair in pairs {
+      invariant every each: Pair {
+        found.has(each)
+          == (before.has(each)
+            or (pairs[..index].has(each)
+              and groups.leaders_of(each.low, each.high) == groups.leaders_of(a, b)))
+      }
+
+      other = if pair.low == member { pair.high } else { pair.low }
+      if groups.leader(other) == far_leader { found.push(pair) }
+    }
+  }
+
+  found
 }
 
 // Returns the question at the front. It's only sure to be the one to ask after `advance`.
@@ -271,6 +313,12 @@ fn Questions.reopened_ranks(self, then: Supposition) -> Set<Rank> {
   )
 
   var found = Set<Rank>()
+  if then.withdrawn.reply is not :same {
+    across = @pairs_across(then.now.groups, then.withdrawn.first, then.withdrawn.second)
+    @gather_reopened(edit found, across, then)
+    return found
+  }
+
   members = then.now.groups.members(then.withdrawn.first)
   for at, member in members {
     invariant every rank: Rank {
@@ -280,24 +328,37 @@ fn Questions.reopened_ranks(self, then: Supposition) -> Set<Rank> {
           and (members[..at].has(rank.pair.low) or members[..at].has(rank.pair.high)))
     }
 
-    spec before = found
-    pairs = @mentions.values(member)
-    for index, pair in pairs {
-      invariant every rank: Rank {
-        found.has(rank)
-          == (before.has(rank)
-            or (@scores.get(rank.pair) == flip(rank.flipped_score)
-              and would_reopen(then, rank.pair)
-              and pairs[..index].has(rank.pair)))
-      }
-
-      if then.is_open(pair) and not then.now.is_open(pair) {
-        found.add(rank_of(pair, @scores[pair]))
-      }
-    }
+    @gather_reopened(edit found, @mentions.values(member), then)
   }
 
   found
+}
+
+// Adds the ranks of those of these pairs that a withdrawal would open.
+fn Questions.gather_reopened(self, edit found: Set<Rank>, pairs: [Pair], then: Supposition) {
+  proved require every pair in pairs {
+    @scores.has(pair) and is_near(then.now.groups, then.withdrawn, pair.low, pair.high)
+  }
+
+  claim every rank: Rank {
+    found.has(rank)
+      == ((old found).has(rank)
+        or (@scores.get(rank.pair) == flip(rank.flipped_score)
+          and would_reopen(then, rank.pair)
+          and pairs.has(rank.pair)))
+  }
+
+  for at, pair in pairs {
+    invariant every rank: Rank {
+      found.has(rank)
+        == ((old found).has(rank)
+          or (@scores.get(rank.pair) == flip(rank.flipped_score)
+            and would_reopen(then, rank.pair)
+            and pairs[..at].has(rank.pair)))
+    }
+
+    if then.is_open(pair) and not then.now.is_open(pair) { found.add(rank_of(pair, @scores[pair])) }
+  }
 }
 
 // Adds a pair, or gives it a new score.
@@ -347,21 +408,22 @@ pub fn Questions.reopen(edit self, records: [RecordId], knowledge: Knowledge) {
             and (records[..at].has(pair.low) or records[..at].has(pair.high))))
     }
 
-    @reopen_one(record, knowledge)
+    @reopen_pairs(@mentions.values(record), knowledge)
   }
 }
 
-fn Questions.reopen_one(edit self, record: RecordId, knowledge: Knowledge) {
+// Queues those of these pairs that are open.
+pub fn Questions.reopen_pairs(edit self, pairs: [Pair], knowledge: Knowledge) {
   spec answers = knowledge.book.answers
+
+  proved require every pair in pairs { @scores.has(pair) }
 
   claim identical(@scores, old @scores)
   claim every pair, _ in @scores {
     @is_queued(pair, answers)
-      == ((old self).is_queued(pair, answers)
-        or (knowledge.is_open(pair) and (pair.low == record or pair.high == record)))
+      == ((old self).is_queued(pair, answers) or (knowledge.is_open(pair) and pairs.has(pair)))
   }
 
-  pairs = @mentions.values(record)
   for at, pair in pairs {
     invariant every each, _ in @scores {
       @is_queued(each, answers)
