@@ -4,7 +4,7 @@ import random
 import sim
 import ../sameplace { Survey }
 import ../src/answers { Answer, AnswerId, Preview, Reply }
-import ./helpers { question, said, scored_survey, sides }
+import ./helpers { question, said, scored_survey, sides, survey_of }
 
 test "an answer keeps its records in their order, and the same pairs reopen in either" {
   (first, second, parts) = each((3, 4, sides([1, 2, 3], [4])), (4, 3, sides([4], [1, 2, 3])))
@@ -104,4 +104,23 @@ test "editing an answer about a lone record is little work, whatever the other i
       for new in edits { expect work_of_edit(survey, answer, new) <= few_bytes }
     }
   }
+}
+
+// Returns the work of changing an answer to a reply that the others contradict.
+fn work_of_refusal(take survey: Survey, answer: Answer, reply: Reply) -> Int {
+  survey.answer(answer)
+  var work = 0
+  for _ in 0..2 {
+    work = sim.bytes_allocated(() => {
+      expect survey.change(answer.id, reply) fails :contradiction(_)
+    })
+  }
+
+  work
+}
+
+test "a refused change is little work, though one of its records has many answers" {
+  survey = survey_of(List.filled_by(1000, n => said(n + 1, 0, :different, n + 1)))
+  answer = each(said(0, 0, :unsure, 7), said(0, 7, :unsure, 0))
+  expect work_of_refusal(survey, answer, :same) <= few_bytes
 }
