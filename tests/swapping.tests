@@ -124,3 +124,20 @@ test "a refused change is little work, though one of its records has many answer
   answer = each(said(0, 0, :unsure, 7), said(0, 7, :unsure, 0))
   expect work_of_refusal(survey, answer, :same) <= few_bytes
 }
+
+test "swapping an answer's records hardly changes the work of refusing a change" (seed: u64) {
+  set_time_limit(120s)
+  var rng = random.new(seed), survey = Survey.new()
+  (a, b) = (draw_group(edit rng, edit survey, 10_000), draw_group(edit rng, edit survey, 20_000))
+  (known, refused) = if rng.below(2) == 0 {
+    (Reply.same, Reply.different)
+  } else {
+    (Reply.different, Reply.same)
+  }
+
+  survey.answer(said(1, [a, 10_000][rng.below(2)], known, [b, 20_000][rng.below(2)]))
+  expect_about_equal(
+    work_of_refusal(survey, said(0, a, :unsure, b), refused),
+    work_of_refusal(survey, said(0, b, :unsure, a), refused),
+  )
+}
