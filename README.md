@@ -131,7 +131,8 @@ groups involved, with their answers and pairs. Withdrawing from a chain of 100,0
 50 ms, and from a group of 1,000 with every pair suggested, about 35 ms. Those were "same" answers.
 Withdrawing an "unsure" or a "different" answer only goes through the one of its two groups that has
 fewer records and pairs, whichever you named first. A change is a withdrawal and an answer, and takes
-about as long as the two, even if it's refused.
+about as long as the two, even if it's refused. A chain is sought from both of its ends, so the order
+of the records hardly matters to a refusal either.
 
 ## Check for slips
 

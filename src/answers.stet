@@ -26,6 +26,11 @@ pub fn Answer.link_to(self, to: RecordId) -> Link {
   Link { answer: @id, from: if to == @second { @first } else { @second }, to, reply: @reply }
 }
 
+// Returns the link that starts at one of an answer's two records.
+pub fn Answer.link_from(self, from: RecordId) -> Link {
+  Link { answer: @id, from, to: if from == @first { @second } else { @first }, reply: @reply }
+}
+
 // The groups that an answer's first and second records would have without it, each in order of id.
 pub data Sides { first: List<RecordId>, second: List<RecordId> }
 

@@ -53,6 +53,19 @@ pub fn Book.about_one(self, record: RecordId) -> List<Answer> {
   @mentions.values(record).map(id => @answers[id])
 }
 
+// The same, in order of id.
+pub fn Book.about_one_in_order(self, record: RecordId) -> List<Answer> {
+  claim every answer: Answer {
+    result.has(answer) == (@has(answer) and (answer.first == record or answer.second == record))
+  }
+
+  claim are_answers_in_order(result)
+
+  var ids = @mentions.values(record)
+  ids.sort()
+  ids.map(id => @answers[id])
+}
+
 // Returns the answers that mention any of the records. One that mentions two of them comes twice.
 pub fn Book.about(self, records: [RecordId]) -> List<Answer> {
   claim every answer: Answer {

@@ -4,7 +4,7 @@
 import ./answers { Link, RecordId }
 import ./chains { can_follow }
 import ./groups { Groups }
-import ./joining { follows_answers, is_supported }
+import ./joining { follows_answers, is_supported, keeps_apart }
 import ./meaning {
   Answers, Chain, Path, are_apart, are_joined, explains, is_best_chain, is_chain, is_evidence,
   is_lightest, is_path, is_shortest, weight, with_digit,
@@ -26,7 +26,17 @@ pub spec fn Search.allows(self, link: Link) -> Bool {
   is_evidence(@answers, link) and can_follow(link, @groups, @start, @goal)
 }
 
-// Each record that was met, apart from the goal, has a link to another that was met.
+// The record is the end that a half began at, or was met before the one at this position.
+pub spec fn is_met_before(
+  ways: Map<RecordId, Link>,
+  end: RecordId,
+  record: RecordId,
+  at: Int,
+) -> Bool {
+  record == end or (ways.position(record) is some(earlier) and earlier < at)
+}
+
+// Each record that was met, apart from the goal, has a link to one that was met before it.
 pub spec fn Search.leads_to_goal(self, ways: Map<RecordId, Link>, met: Met) -> Bool {
   not ways.has(@goal)
     and weight_at(met, @goal) == 0
@@ -37,6 +47,8 @@ pub spec fn Search.leads_to_goal(self, ways: Map<RecordId, Link>, met: Met) -> B
       link.from == from
         and @allows(link)
         and met.has(link.to)
+        and ways.position(from) is some(at)
+        and is_met_before(ways, @goal, link.to, at)
         and weight_at(met, from) == with_digit(weight_at(met, link.to), link.answer)
     }
 }
@@ -60,93 +72,206 @@ pub spec fn wait_in_order(met: Met, waiting: [RecordId]) -> Bool {
     and waiting.strictly_sorted((a, b) => weight_at(met, a) < weight_at(met, b))
 }
 
-// The search has tried every link that could be on a lighter chain from the start.
-pub spec fn Search.is_finished(self, met: Met) -> Bool {
-  every link: Link {
-    if @allows(link) and met.has(link.to) {
-      is_tried(met, link) or (met.has(@start) and weight_at(met, @start) <= weight_at(met, link.to))
-    }
-  }
-}
-
-proof fn path_is_met(
-  search: Search,
+// All that the goal's half knows between one record and the next.
+pub spec fn Search.has_spread_from_goal(
+  self,
+  ways: Map<RecordId, Link>,
   met: Met,
-  path: [RecordId],
-  a: RecordId,
-  b: RecordId,
-  at: Int,
-) {
-  require search.is_finished(met), not met.has(search.start)
-  require is_path(search.answers, path, a, b), met.has(b), 0 <= at < path.size
-  claim met.has(path[at])
-  decreases path.size - at
+  waiting: [RecordId],
+) -> Bool {
+  @leads_to_goal(ways, met)
+    and @has_tried_all_but(met, waiting)
+    and wait_in_order(met, waiting)
+    // Any chain through a waiting record will outweigh all that have been found.
+    and every record: RecordId {
+      every next in waiting { weight_at(met, record) <= weight_at(met, next) * (1 << 64) }
+    }
+}
 
-  if at < path.size - 1 {
-    path_is_met(search, met, path, a, b, at + 1)
-    prove every id, answer in search.answers {
-      if answer.reply is :same and meaning.is_about(answer, path[at], path[at + 1]) {
-        met.has(path[at])
-      }
-    } by {
-      prove search.allows(Link { answer: id, from: path[at], to: path[at + 1], reply: :same })
+pub spec data Depth { value: Int }
+
+// How many links from the start each record that its half has met is, and how many its rim is.
+pub spec data Reach { depths: SpecMap<RecordId, Depth>, radius: Int }
+
+pub spec fn depth_at(reach: Reach, record: RecordId) -> Int {
+  if reach.depths.get(record) is some(found) { found.value } else { 0 }
+}
+
+// Each record that was met, apart from the start, has a link from one that's a step nearer to it.
+pub spec fn Search.leads_from_start(
+  self,
+  ways: Map<RecordId, Link>,
+  reach: Reach,
+  rim: [RecordId],
+) -> Bool {
+  not ways.has(@start)
+    and depth_at(reach, @start) == 0
+    and (every record: RecordId {
+      reach.depths.has(record) == (record == @start or ways.has(record))
+        and 0 <= depth_at(reach, record) <= reach.radius
+        and rim.has(record)
+          == (reach.depths.has(record) and depth_at(reach, record) == reach.radius)
+    })
+    and every to, link in ways {
+      link.to == to
+        and @allows(link)
+        and reach.depths.has(link.from)
+        and ways.position(to) is some(at)
+        and is_met_before(ways, @start, link.from, at)
+        and depth_at(reach, to) == depth_at(reach, link.from) + 1
+    }
+}
+
+// The link has nothing better to offer the record that it leads to.
+pub spec fn is_passed(ways: Map<RecordId, Link>, reach: Reach, link: Link) -> Bool {
+  reach.depths.has(link.to)
+    and (depth_at(reach, link.to) <= depth_at(reach, link.from)
+      or (depth_at(reach, link.to) == depth_at(reach, link.from) + 1
+        and ways.get(link.to) is some(way)
+        and way.answer <= link.answer))
+}
+
+// The start's half has passed every link out of the records that it met, apart from its rim.
+pub spec fn Search.has_spread_from_start(
+  self,
+  ways: Map<RecordId, Link>,
+  reach: Reach,
+  rim: [RecordId],
+) -> Bool {
+  @leads_from_start(ways, reach, rim) and every link: Link {
+    if @allows(link) and reach.depths.has(link.from) and not rim.has(link.from) {
+      is_passed(ways, reach, link)
     }
   }
 }
 
-proof fn joined_are_met(search: Search, met: Met, a: RecordId, b: RecordId) {
-  require search.is_finished(met), not met.has(search.start)
-  require are_joined(search.answers, a, b), met.has(b)
-  claim met.has(a)
+pub spec fn Reach.with_record(self, record: RecordId) -> Reach {
+  Reach { ..self, depths: @depths.with_entry(record, Depth { value: @radius }) }
+}
 
-  prove every path: Path {
-    if is_path(search.answers, path.records, a, b) { met.has(a) }
-  } by {
-    path_is_met(search, met, path.records, a, b, 0)
+// The start's half is partway to a new rim, and has yet to leave the waiting records of its old
+// one.
+pub spec fn Search.is_spreading(
+  self,
+  old_ways: Map<RecordId, Link>,
+  old_reach: Reach,
+  waiting: [RecordId],
+  ways: Map<RecordId, Link>,
+  reach: Reach,
+  rim: [RecordId],
+) -> Bool {
+  @leads_from_start(ways, reach, rim)
+    and reach.radius == old_reach.radius + 1
+    and ways.size == old_ways.size + rim.size
+    and (every record: RecordId {
+      rim.has(record) == (ways.position(record) is some(at) and at >= old_ways.size)
+    })
+    and (every record: RecordId {
+      if rim.has(record) {
+        not old_reach.depths.has(record)
+      } else {
+        reach.depths.get(record) == old_reach.depths.get(record)
+      }
+    })
+    and every link: Link {
+      if @allows(link) and old_reach.depths.has(link.from) and not waiting.has(link.from) {
+        is_passed(ways, reach, link)
+      }
+    }
+}
+
+// The links lead from a to b, and the search may follow each.
+pub spec fn Search.is_route(self, chain: [Link], a: RecordId, b: RecordId) -> Bool {
+  is_chain(@answers, chain, a, b) and every link in chain { @allows(link) }
+}
+
+// No route to the goal weighs less than `best` from any record that's as near to the start as this
+// one, and only one from this record weighs as little.
+pub spec fn Search.is_best_way_on(self, reach: Reach, record: RecordId, best: Int) -> Bool {
+  every other: Chain, from: RecordId {
+    if @is_route(other.links, from, @goal)
+        and reach.depths.has(from)
+        and depth_at(reach, from) <= depth_at(reach, record) {
+      best < weight(other.links) or (best == weight(other.links) and from == record)
+    }
   }
 }
 
-// If the answers settle the start and the goal, the search can't finish without meeting the start.
-pub proof fn start_is_met(search: Search, met: Met) {
+// If the answers settle the start and the goal, some link leads into any set of records that has
+// the goal but not the start.
+proof fn a_link_leads_in(search: Search, is_inside: fn(RecordId) -> Bool) {
   spec (answers, groups, start, goal) = (search.answers, search.groups, search.start, search.goal)
 
   require follows_answers(groups, answers), is_supported(groups, answers)
-  require search.is_finished(met), met.has(goal)
+  require every id, answer in answers { answer.id == id }
   require are_joined(answers, start, goal) or are_apart(answers, start, goal)
+  require is_inside(goal)
+  require every link: Link {
+    if search.allows(link) and is_inside(link.to) { is_inside(link.from) }
+  }
 
-  claim met.has(start)
+  claim is_inside(start)
 
-  if not met.has(start) {
-    joining.groups_are_exact(groups, answers)
-    prove every a: RecordId, b: RecordId {
-      if groups.are_together(a, b) and met.has(b) { met.has(a) }
-    } by {
-      joined_are_met(search, met, a, b)
-    }
-
-    // The goal's whole group was met, so a "different" answer would have led on to the start's.
-    prove every id, answer in answers {
-      if answer.reply is :different {
-        not (groups.are_together(start, answer.first) and groups.are_together(goal, answer.second))
-          and not (groups.are_together(start, answer.second)
-            and groups.are_together(goal, answer.first))
+  joining.groups_are_exact(groups, answers)
+  prove every _, answer in answers {
+    every record in [answer.first, answer.second] {
+      if search.allows(answer.link_to(record)) and is_inside(record) {
+        is_inside(answer.link_to(record).from)
       }
-    } by {
-      prove is_evidence(answers, Link {
-        answer: id,
-        from: answer.first,
-        to: answer.second,
-        reply: :different,
-      })
-
-      prove is_evidence(answers, Link {
-        answer: id,
-        from: answer.second,
-        to: answer.first,
-        reply: :different,
-      })
     }
   }
+
+  prove every _, answer in answers {
+    if answer.reply is :same { is_inside(answer.first) == is_inside(answer.second) }
+  } by {
+    if answer.reply is :same {
+      prove search.allows(answer.link_to(answer.first))
+        and search.allows(answer.link_to(answer.second))
+    }
+  }
+
+  prove every a: RecordId, b: RecordId {
+    if groups.are_together(a, b) { is_inside(a) == is_inside(b) }
+  } by {
+    joining.joined_stay_inside(answers, is_inside, a, b)
+  }
+
+  // The goal's whole group is inside, so a "different" answer leads on to the start's.
+  prove every _, answer in answers {
+    if answer.reply is :different and meaning.is_between(answers, answer, start, goal) {
+      is_inside(start)
+    }
+  } by {
+    prove is_evidence(answers, answer.link_to(answer.first))
+      and is_evidence(answers, answer.link_to(answer.second))
+  }
+}
+
+pub proof fn halves_go_on(
+  search: Search,
+  near_ways: Map<RecordId, Link>,
+  reach: Reach,
+  near_rim: [RecordId],
+  far_ways: Map<RecordId, Link>,
+  met: Met,
+  far_rim: [RecordId],
+) {
+  spec (answers, groups, start, goal) = (search.answers, search.groups, search.start, search.goal)
+
+  require follows_answers(groups, answers), is_supported(groups, answers)
+  require every id, answer in answers { answer.id == id }
+  require are_joined(answers, start, goal) or are_apart(answers, start, goal)
+  require search.has_spread_from_start(near_ways, reach, near_rim)
+  require search.has_spread_from_goal(far_ways, met, far_rim)
+
+  claim near_rim.size > 0 or reach.depths.has(goal)
+  claim far_rim.size > 0 or met.has(start)
+
+  if near_rim.size == 0 and not reach.depths.has(goal) {
+    a_link_leads_in(search, record => not reach.depths.has(record))
+  }
+
+  if far_rim.size == 0 { a_link_leads_in(search, record => met.has(record)) }
 }
 
 // A chain that follows the ways has the weight that the search gave its first record.
@@ -167,37 +292,124 @@ pub proof fn followed_chain_weighs(
   }
 }
 
-// The search has done at least as well as any chain, from its first record or from the start.
-proof fn no_chain_is_lighter(search: Search, met: Met, chain: [Link], from: RecordId) {
-  spec differences = chain.count(link => link.reply is :different)
-
-  require follows_answers(search.groups, search.answers), search.is_finished(met)
-  require met.has(search.goal), weight_at(met, search.goal) == 0
-  require is_chain(search.answers, chain, from, search.goal)
-  require differences == 0 or (differences == 1 and search.groups.are_together(from, search.start))
-
-  claim if differences == 0 { search.groups.are_together(from, search.goal) }
+// The goal's half has done at least as well as a route, unless that outweighs all that it found.
+proof fn no_route_is_lighter(
+  search: Search,
+  ways: Map<RecordId, Link>,
+  met: Met,
+  waiting: [RecordId],
+  chain: [Link],
+  from: RecordId,
+) {
+  require search.has_spread_from_goal(ways, met, waiting), search.is_route(chain, from, search.goal)
   claim (met.has(from) and weight_at(met, from) <= weight(chain))
-    or (met.has(search.start) and weight_at(met, search.start) <= weight(chain))
+    or every record: RecordId { weight_at(met, record) < weight(chain) }
+  decreases chain.size
+
+  if chain.size > 0 {
+    no_route_is_lighter(search, ways, met, waiting, chain[1..], chain[0].to)
+  }
+}
+
+// The best chain goes through the first record of the goal's rim that the start's half has met.
+pub proof fn middle_is_best(
+  search: Search,
+  ways: Map<RecordId, Link>,
+  met: Met,
+  rim: [RecordId],
+  reach: Reach,
+  at: Int,
+) {
+  require search.has_spread_from_goal(ways, met, rim), 0 <= at < rim.size
+  require every earlier in 0..at { not reach.depths.has(rim[earlier]) }
+  require every record: RecordId {
+    if reach.depths.has(record) and met.has(record) { rim.has(record) }
+  }
+
+  claim search.is_best_way_on(reach, rim[at], weight_at(met, rim[at]))
+
+  best = weight_at(met, rim[at])
+  prove every other: Chain, from: RecordId {
+    if search.is_route(other.links, from, search.goal) and reach.depths.has(from) {
+      best < weight(other.links) or (best == weight(other.links) and from == rim[at])
+    }
+  } by {
+    no_route_is_lighter(search, ways, met, rim, other.links, from)
+  }
+}
+
+// If it goes through a record, it gets there by the link that the start's half kept.
+pub proof fn step_back_is_best(
+  search: Search,
+  ways: Map<RecordId, Link>,
+  reach: Reach,
+  rim: [RecordId],
+  record: RecordId,
+  best: Int,
+) {
+  require search.has_spread_from_start(ways, reach, rim), ways.has(record), best >= 0
+  require search.is_best_way_on(reach, record, best)
+  claim search.is_best_way_on(reach, ways[record].from, with_digit(best, ways[record].answer))
+
+  link = ways[record]
+  next = with_digit(best, link.answer)
+  prove every other: Chain, from: RecordId {
+    if search.is_route(other.links, from, search.goal)
+        and reach.depths.has(from)
+        and depth_at(reach, from) <= depth_at(reach, link.from) {
+      next < weight(other.links) or (next == weight(other.links) and from == link.from)
+    }
+  } by {
+    prove other.links.size > 0
+    (first, rest) = (other.links[0], Chain { links: other.links[1..] })
+    prove is_passed(ways, reach, first) and search.is_route(rest.links, first.to, search.goal)
+    prove best < weight(rest.links) or (best == weight(rest.links) and first.to == record)
+  }
+}
+
+// The search may follow a chain to the goal just when it has the right number of differences.
+proof fn routes_explain(search: Search, chain: [Link], from: RecordId) {
+  spec differences = chain.count(link => link.reply is :different)
+  spec groups = search.groups
+
+  require follows_answers(groups, search.answers), keeps_apart(groups, search.answers)
+  require is_chain(search.answers, chain, from, search.goal)
+
+  claim if differences == 0 { groups.are_together(from, search.goal) }
+  claim if differences == 0 or (differences == 1 and groups.are_together(from, search.start)) {
+    search.is_route(chain, from, search.goal)
+  }
+
+  claim if search.is_route(chain, from, search.goal) {
+    differences == if groups.are_together(from, search.goal) { 0 } else { 1 }
+      and (groups.are_together(from, search.goal) or groups.are_together(from, search.start))
+  }
 
   decreases chain.size
 
-  if chain.size > 0 { no_chain_is_lighter(search, met, chain[1..], chain[0].to) }
+  if chain.size > 0 { routes_explain(search, chain[1..], chain[0].to) }
 }
 
-pub proof fn found_is_lightest(search: Search, met: Met, chain: [Link]) {
-  require follows_answers(search.groups, search.answers), search.is_finished(met)
-  require met.has(search.goal), weight_at(met, search.goal) == 0
-  require weight(chain) == weight_at(met, search.start)
-  claim is_lightest(search.answers, chain, search.start, search.goal)
+pub proof fn best_route_is_best_chain(search: Search, reach: Reach, chain: [Link]) {
+  spec (answers, groups, start, goal) = (search.answers, search.groups, search.start, search.goal)
 
+  require follows_answers(groups, answers),
+    is_supported(groups, answers),
+    keeps_apart(groups, answers)
+  require search.is_route(chain, start, goal), reach.depths.has(start)
+  require search.is_best_way_on(reach, start, weight(chain))
+
+  claim is_best_chain(answers, chain, start, goal)
+
+  joining.groups_are_exact(groups, answers)
+  routes_explain(search, chain, start)
   prove every other: Chain {
-    if explains(search.answers, other.links, search.start, search.goal) {
-      weight(chain) <= weight(other.links)
-    }
+    if explains(answers, other.links, start, goal) { weight(chain) <= weight(other.links) }
   } by {
-    no_chain_is_lighter(search, met, other.links, search.start)
+    routes_explain(search, other.links, start)
   }
+
+  lightest_is_shortest(answers, chain, start, goal)
 }
 
 proof fn shorter_is_lighter(short: [Link], long: [Link]) {
@@ -208,7 +420,7 @@ proof fn shorter_is_lighter(short: [Link], long: [Link]) {
   if short.size > 0 { shorter_is_lighter(short[1..], long[1..]) }
 }
 
-pub proof fn lightest_is_shortest(answers: Answers, chain: [Link], a: RecordId, b: RecordId) {
+proof fn lightest_is_shortest(answers: Answers, chain: [Link], a: RecordId, b: RecordId) {
   require is_lightest(answers, chain, a, b)
   claim is_shortest(answers, chain, a, b)
 
