@@ -209,8 +209,10 @@ checked. So with every pair suggested, the time grows about as the square of the
 0.2 seconds for 1,000 records, 1 for 2,000 and 5 for 4,000. One group of 300,000 with 1.35 million
 pairs took about 2 seconds.
 
-`if_withdrawn` looks only at what the withdrawal would, and at the sides that it lists, so it takes
-about as long. It doesn't show pairs that are open already and would only stop being put off.
+`if_withdrawn` looks at what the withdrawal would, and also lists the sides, which **takes time in
+proportion to their size.** So it can take far longer than the withdrawal. For a lone record that's
+"different" from a group of 300,001, the preview took about 1 ms, and the withdrawal under 0.01 ms. It
+doesn't show pairs that are open already and would only stop being put off.
 
 ## What's proved
 
