@@ -56,6 +56,7 @@ pub fn shortest(book: Book, groups: Groups, start: RecordId, goal: RecordId) -> 
       if near.reach.depths.has(record) and far.met.has(record) { far.rim.has(record) }
     }
 
+    // Only the half that's behind spreads, so the lead is never more than one rim's answers.
     invariant -(1 << 110) <= lead <= 1 << 110
     decreases 2 * Size.max_items() - near.links.size - far.links.size
 

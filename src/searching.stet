@@ -213,13 +213,6 @@ proof fn a_link_leads_in(search: Search, is_inside: fn(RecordId) -> Bool) {
   claim is_inside(start)
 
   joining.groups_are_exact(groups, answers)
-  prove every _, answer in answers {
-    every record in [answer.first, answer.second] {
-      if search.allows(answer.link_to(record)) and is_inside(record) {
-        is_inside(answer.link_to(record).from)
-      }
-    }
-  }
 
   prove every _, answer in answers {
     if answer.reply is :same { is_inside(answer.first) == is_inside(answer.second) }
@@ -338,7 +331,7 @@ pub proof fn middle_is_best(
   }
 }
 
-// If it goes through a record, it gets there by the link that the start's half kept.
+// If the best chain goes through a record, it gets there by the link that the start's half kept.
 pub proof fn step_back_is_best(
   search: Search,
   ways: Map<RecordId, Link>,
@@ -350,21 +343,6 @@ pub proof fn step_back_is_best(
   require search.has_spread_from_start(ways, reach, rim), ways.has(record), best >= 0
   require search.is_best_way_on(reach, record, best)
   claim search.is_best_way_on(reach, ways[record].from, with_digit(best, ways[record].answer))
-
-  link = ways[record]
-  next = with_digit(best, link.answer)
-  prove every other: Chain, from: RecordId {
-    if search.is_route(other.links, from, search.goal)
-        and reach.depths.has(from)
-        and depth_at(reach, from) <= depth_at(reach, link.from) {
-      next < weight(other.links) or (next == weight(other.links) and from == link.from)
-    }
-  } by {
-    prove other.links.size > 0
-    (first, rest) = (other.links[0], Chain { links: other.links[1..] })
-    prove is_passed(ways, reach, first) and search.is_route(rest.links, first.to, search.goal)
-    prove best < weight(rest.links) or (best == weight(rest.links) and first.to == record)
-  }
 }
 
 // The search may follow a chain to the goal just when it has the right number of differences.
