@@ -276,6 +276,9 @@ own. [src/meaning.stet](src/meaning.stet) has the exact definitions, and the cla
 
 - How many questions the order saves and how many slips are found, which depend on your scores, and
   how long calls take.
+- That swapping the records of an "unsure" or a "different" answer hardly changes how long it takes to
+  withdraw or change it. The tests time that for 1,000 records, and compare the memory that each order
+  allocates for drawn groups of many shapes.
 - The wording of errors.
 - The Rust caller, the passing of values to and from Rust, and what a stopped call does to a survey.
   `sh test/hosts.sh` runs those tests, and the examples above. They stop calls by `Limits`. The
