@@ -1,7 +1,11 @@
 # Notes
 
 ## Open questions about the spec
-None.
+- May rule 15 cost a little time where neither order was slow? Programs were to stay as fast as before,
+  but finding the quicker side is work too, and I let the rule win. Withdrawing or previewing an answer
+  between two equal groups of 300,000 takes about 1.5 times as long as going straight through one. So
+  does finding a chain from the middle of a bare line of 300,000 records to its end, compared with
+  searching from that end alone.
 
 ## Rules that must always hold
 1. **Only answers merge.** Two records are in one group exactly when a chain of "same" answers joins
