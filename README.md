@@ -22,7 +22,9 @@ Beside it, [put_off.txt](hosts/rust/tests/put_off.txt) shows one with "unsure" a
 ## Use it
 
 Add `stet_sameplace = { path = "dist/rust" }` to your dependencies. The ids of records and answers
-are your own, such as database keys.
+are your own, such as database keys. Any id is a record, in a group of its own until an answer says
+otherwise. The library can't tell a mistyped id from a real one, so check that yourself. Only
+suggested pairs are asked, so other pairs may still be unknown when no question is left.
 
 ```rust
 use stet_sameplace::{stet, Answer, AnswerId, Question, RecordId, Refusal, Relation, Reply, Survey};
