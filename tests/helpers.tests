@@ -29,10 +29,25 @@ pub fn sides(first: [Int], second: [Int]) -> Sides {
   Sides { first: records(first), second: records(second) }
 }
 
-pub fn scored_survey(pairs: [Question], answers: [Answer]) -> Survey {
+// The next two surveys must say the same, but their queues can differ. If the pairs come first,
+// each answer drops or moves those at the front, by what's known so far. If the answers come first,
+// that happens once, with all of them known. So a fault in the queues may show in only one order.
+pub fn suggested_then_answered(pairs: [Question], answers: [Answer]) -> Survey {
+  var survey = Survey.new()
+  survey.suggest(pairs)
+  for answer in answers { survey.answer(answer) }
+  survey
+}
+
+pub fn answered_then_suggested(pairs: [Question], answers: [Answer]) -> Survey {
   var survey = survey_of(answers)
   survey.suggest(pairs)
   survey
+}
+
+// A test that calls this is run in both of those orders.
+pub fn scored_survey(pairs: [Question], answers: [Answer]) -> Survey {
+  each(suggested_then_answered(pairs, answers), answered_then_suggested(pairs, answers))
 }
 
 // Answer 3 joins two pairs of records that mostly score as different places.

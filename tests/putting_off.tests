@@ -1,18 +1,12 @@
 import ../sameplace { Survey }
-import ../src/answers { Answer, AnswerId, Question }
-import ./helpers { question, record, records, said, survey_of }
+import ../src/answers { AnswerId, Question }
+import ./helpers { question, record, records, said, scored_survey, survey_of }
 
 const one_two = question(1, 2, 95)
 const one_three = question(1, 3, 90)
 const two_three = question(2, 3, 85)
 const four_five = question(4, 5, 10)
-
-fn survey_after(answers: [Answer]) -> Survey {
-  var survey = Survey.new()
-  survey.suggest([one_two, one_three, two_three, four_five])
-  for answer in answers { survey.answer(answer) }
-  survey
-}
+const pairs = [one_two, one_three, two_three, four_five]
 
 fn expect_open(survey: Survey, questions: [Question]) {
   expect survey.open_questions() == questions
@@ -20,7 +14,7 @@ fn expect_open(survey: Survey, questions: [Question]) {
 }
 
 test "a pair from two doubted groups is asked last, and can still settle them" {
-  var survey = survey_after([said(1, 1, :same, 2), said(2, 1, :unsure, 3)])
+  var survey = scored_survey(pairs, [said(1, 1, :same, 2), said(2, 1, :unsure, 3)])
   expect_open(survey, [four_five, two_three])
   expect survey.doubts_between(record(3), record(2)) == [said(2, 1, :unsure, 3)]
   expect survey.doubts_between(record(4), record(5)).is_empty()
@@ -36,13 +30,13 @@ test "a pair from two doubted groups is asked last, and can still settle them" {
 
 test "withdrawing the merge or the doubt brings a pair back to its place" {
   (id, reopened) = each((1, one_two), (2, one_three))
-  var survey = survey_after([said(1, 1, :same, 2), said(2, 1, :unsure, 3)])
+  var survey = scored_survey(pairs, [said(1, 1, :same, 2), said(2, 1, :unsure, 3)])
   _ = survey.withdraw(AnswerId(u64(id)))
   expect_open(survey, [reopened, two_three, four_five])
 }
 
 test "a merge after a doubt puts off more pairs" {
-  var survey = survey_after([said(1, 1, :unsure, 3)])
+  var survey = scored_survey(pairs, [said(1, 1, :unsure, 3)])
   expect_open(survey, [one_two, two_three, four_five])
 
   survey.answer(said(2, 1, :same, 2))
@@ -50,14 +44,14 @@ test "a merge after a doubt puts off more pairs" {
 }
 
 test "doubt doesn't pass through a third group" {
-  survey = survey_after([said(1, 1, :unsure, 2), said(2, 2, :unsure, 3)])
+  survey = scored_survey(pairs, [said(1, 1, :unsure, 2), said(2, 2, :unsure, 3)])
   expect_open(survey, [one_three, four_five])
   expect survey.doubts_between(record(1), record(3)).is_empty()
 }
 
 test "a pair that's settled and then opened again is still put off" {
   var survey =
-    survey_after([said(1, 1, :same, 2), said(2, 1, :unsure, 3), said(3, 2, :different, 3)])
+    scored_survey(pairs, [said(1, 1, :same, 2), said(2, 1, :unsure, 3), said(3, 2, :different, 3)])
   expect_open(survey, [four_five])
   expect survey.doubts_between(record(2), record(3)).is_empty()
 
@@ -100,7 +94,8 @@ test "one doubt puts off all the pairs across two groups of ten" {
 }
 
 test "a doubt about a pair that was never suggested puts off its groups too" {
-  survey = survey_after([said(1, 1, :same, 8), said(2, 2, :same, 9), said(3, 9, :unsure, 8)])
+  survey =
+    scored_survey(pairs, [said(1, 1, :same, 8), said(2, 2, :same, 9), said(3, 9, :unsure, 8)])
   expect_open(survey, [one_three, two_three, four_five, one_two])
 }
 

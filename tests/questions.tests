@@ -1,5 +1,5 @@
 import ../src/answers { AnswerId }
-import ./helpers { question, record, said, survey_of }
+import ./helpers { question, record, said, scored_survey, survey_of }
 
 test "the highest score there is merges nothing" {
   var survey = survey_of([])
@@ -26,11 +26,7 @@ test "a pair that's suggested again takes the new score" {
 
 test "a settled pair isn't asked, whether it's suggested before its answers or after" {
   answers = [said(1, 1, :same, 2), said(2, 2, each(:same, :different), 3)]
-  var before = survey_of([]), after = survey_of(answers)
-  before.suggest([question(1, 3, 90), question(5, 5, 99)])
-  for answer in answers { before.answer(answer) }
-  after.suggest([question(1, 3, 90), question(5, 5, 99)])
-  expect before.next_question() is none and after.next_question() is none
+  expect scored_survey([question(1, 3, 90), question(5, 5, 99)], answers).next_question() is none
 }
 
 test "an unsure pair is set aside, and the rest of its group is still asked" {

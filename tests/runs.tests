@@ -4,7 +4,7 @@
 import random
 import ../sameplace { Survey }
 import ../src/answers { Answer, Link, Pair, Question, RecordId, Reply, Sides, Suspect }
-import ./helpers { question, record, said, scored_survey, survey_of }
+import ./helpers { answered_then_suggested, question, record, said }
 
 const record_count = 24
 const place_count = 3
@@ -80,8 +80,7 @@ test "a survey is like one that never had the answers that were withdrawn" (seed
     // Nor does the order of the remaining answers matter.
     var remaining = copy standing
     if rng.below(2) == 0 { rng.shuffle(edit remaining) }
-    var fresh = survey_of(remaining)
-    fresh.suggest(pairs)
+    fresh = answered_then_suggested(pairs, remaining)
     expect_alike(survey, fresh, record(rng.below(record_count)))
   }
 }
@@ -98,7 +97,7 @@ test "a survey is like a new one with the replies that now stand" (seed: u64) {
 
     // The new survey hears only the reply that should stand, and so says if it's a contradiction.
     others = standing.filter(other => other != earlier)
-    var fresh = scored_survey(pairs, others)
+    var fresh = answered_then_suggested(pairs, others)
     if (changed.reply, fresh.relation(changed.first, changed.second)) is (:same, :different)
         | (:different, :same) {
       expect survey.change(changed.id, changed.reply) fails :contradiction(chain)
