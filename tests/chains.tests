@@ -31,6 +31,23 @@ test "the order of the answers doesn't choose between equally short chains" {
     == survey_of(answers.reversed()).explain(record(1), record(4))
 }
 
+test "of equally short chains, the one whose last answer has the lowest id is shown" {
+  var survey = survey_of([
+    said(1, 1, :same, 2),
+    said(4, 2, :same, 4),
+    said(2, 1, :same, 3),
+    said(3, 3, :same, 4),
+  ])
+  expect survey.explain(record(1), record(4)) == [link(2, 1, :same, 3), link(3, 3, :same, 4)]
+  expect survey.explain(record(4), record(1)) == [link(4, 4, :same, 2), link(1, 2, :same, 1)]
+
+  survey.answer(said(5, 4, :different, 5))
+  expect survey.explain(record(1), record(5))
+    == [link(2, 1, :same, 3), link(3, 3, :same, 4), link(5, 4, :different, 5)]
+  expect survey.answer(said(6, 5, :same, 1)) fails :contradiction(chain)
+    and chain == [link(5, 5, :different, 4), link(4, 4, :same, 2), link(1, 2, :same, 1)]
+}
+
 test "a contradiction is traced to its sources" {
   var survey = survey_of([said(1, 1, :same, 2), said(2, 2, :different, 3), said(3, 3, :same, 9)])
   expect survey.answer(said(4, 3, :same, 1)) fails :contradiction(chain)

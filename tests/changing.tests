@@ -98,6 +98,22 @@ test "a change to same is refused if other answers keep the records apart" {
   expect survey.answers() == before and survey.groups() == [records([1, 2])]
 }
 
+test "a refused change leaves the open pairs in their order" {
+  before = [
+    said(1, 1, :same, 2),
+    said(2, 2, :different, 3),
+    said(3, 3, :different, 1),
+    said(4, 2, :unsure, 4),
+  ]
+  var survey = scored_survey([question(1, 4, 90), question(1, 3, 80), question(5, 6, 10)], before)
+  expect survey.open_questions() == [question(5, 6, 10), question(1, 4, 90)]
+
+  expect survey.change(AnswerId(3), :same) fails :contradiction(chain)
+    and chain == [link(2, 3, :different, 2), link(1, 2, :same, 1)]
+  expect survey.answers() == before
+  expect survey.open_questions() == [question(5, 6, 10), question(1, 4, 90)]
+}
+
 test "a slip that was given twice is reversed by way of unsure" {
   var survey = survey_of([said(1, 1, :same, 2), said(2, 1, :same, 2)])
   expect survey.change(AnswerId(1), :different) fails :contradiction([only])

@@ -1,4 +1,5 @@
-import ./helpers { record, records, said, survey_of }
+import ../src/answers { AnswerId }
+import ./helpers { link, record, records, said, survey_of }
 
 test "a difference covers both groups, whether they grew before it or after" {
   (left, right, between) = (said(1, 1, :same, 2), said(2, 3, :same, 4), said(3, 2, :different, 3))
@@ -31,4 +32,15 @@ test "a contradiction is refused, and changes nothing" {
   expect survey.answer(answer) fails :contradiction(_)
   expect survey.answers() == earlier
   expect survey.groups() == [records([1, 2, 3])]
+}
+
+test "an id in use is refused before a contradiction is, and unsure contradicts nothing" {
+  var survey = survey_of([said(1, 1, :same, 2)])
+  expect survey.answer(said(1, 2, :different, 1)) fails :id_in_use(AnswerId(1))
+  expect survey.answer(said(2, 2, :different, 1)) fails :contradiction(chain)
+    and chain == [link(1, 2, :same, 1)]
+
+  survey.answer(said(2, 2, :unsure, 1))
+  expect survey.answers() == [said(1, 1, :same, 2), said(2, 2, :unsure, 1)]
+  expect survey.doubts().is_empty()
 }

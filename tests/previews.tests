@@ -60,3 +60,30 @@ test "a doubt has no sides, sides may have no pairs, and an unknown id fails" {
   survey.answer(said(4, 2, :unsure, 1))
   expect_preview(survey, 1, none, [])
 }
+
+test "a doubt about a settled pair keeps that pair from reopening, until it's withdrawn" {
+  var survey = scored_survey(
+    [question(1, 2, 90), question(2, 3, 80), question(1, 3, 70), question(4, 5, 10)],
+    [said(1, 1, :same, 2), said(2, 2, :same, 3), said(3, 3, :unsure, 1)],
+  )
+
+  expect_preview(survey, 3, none, [])
+  expect_preview(survey, 2, sides([1, 2], [3]), [question(2, 3, 80)])
+
+  _ = survey.withdraw(AnswerId(3))
+  expect survey.open_questions() == [question(4, 5, 10)]
+  expect_preview(survey, 2, sides([1, 2], [3]), [question(2, 3, 80), question(1, 3, 70)])
+}
+
+test "a preview doesn't show an open pair that would only stop being put off" {
+  var survey = scored_survey(
+    [question(2, 3, 80), question(4, 5, 10)],
+    [said(1, 1, :same, 2), said(2, 3, :unsure, 1)],
+  )
+
+  expect survey.open_questions() == [question(4, 5, 10), question(2, 3, 80)]
+  expect_preview(survey, 2, none, [])
+
+  _ = survey.withdraw(AnswerId(2))
+  expect survey.open_questions() == [question(2, 3, 80), question(4, 5, 10)]
+}

@@ -160,6 +160,27 @@ fn withdraw_says_what_it_needs() {
 }
 
 #[test]
+fn why_prints_no_chain_for_an_unknown_pair_or_a_record_and_itself() {
+    assert_eq!(
+        replies_to("same #8 #9\nwhy 1 2\nwhy 5 5\n"),
+        ["Noted as answer 1.", "No answers settle that.", "They're one place."]
+    );
+}
+
+#[test]
+fn a_command_that_lacks_a_word_prints_the_help() {
+    let help = [
+        "Answer with same, different or unsure (s, d or u). \
+         Add two record numbers to answer about any pair.",
+        "You can also type: why A B, check SCORE, preview N, change N REPLY, withdraw N, \
+         groups, quit.",
+    ];
+    for typed in ["withdraw", "change 1", "why 1"] {
+        assert_eq!(replies_to(typed), help, "{typed}");
+    }
+}
+
+#[test]
 fn bad_input_changes_nothing() {
     let printed = run("\nyes\nsame 1 10\nwhy x 1\nwithdraw 1\nwithdraw x\ndifferent 1 1\n");
     for message in ["no record 10.", "no record x.", "no answer 1 to", "differ from itself"] {
