@@ -15,10 +15,10 @@ import ./src/answers {
 import ./src/joining
 import ./src/knowledge { Knowledge }
 import ./src/meaning {
-  Answers, Path, are_answers_in_order, are_apart, are_groups_in_order, are_joined,
+  Answers, Path, Scores, are_answers_in_order, are_apart, are_groups_in_order, are_joined,
   are_questions_in_order, are_records_in_order, are_suspects_in_order, count_across, is_about,
   is_added, is_asked_before, is_best_chain, is_between, is_checked_before, is_group_of, is_open,
-  is_path, is_put_off, is_suspect, is_whole_group, rule_out, stands_alone, without,
+  is_path, is_put_off, is_suggested, is_suspect, is_whole_group, rule_out, stands_alone, without,
 }
 import ./src/questions { Questions }
 import ./src/searching
@@ -33,10 +33,13 @@ pub type Survey { knowledge: Knowledge, questions: Questions }
 // The answers that have been given and not withdrawn, each with its latest reply.
 spec fn Survey.standing(self) -> Answers { @knowledge.book.answers }
 
+// The pairs that have been suggested, each with its latest score.
+spec fn Survey.scores(self) -> Scores { @questions.suggestions.scores }
+
 // Starts a survey in which every record is in a group of its own.
 export fn Survey.new() -> Survey {
   claim never panics
-  claim result.standing().is_empty() and result.questions.scores.is_empty()
+  claim result.standing().is_empty() and result.scores().is_empty()
 
   Survey { knowledge: Knowledge.new(), questions: Questions.new() }
 }
@@ -50,13 +53,13 @@ export fn Survey.suggest(edit self, questions: [Question]) {
   claim identical(@knowledge, old @knowledge)
 
   claim every pair: Pair {
-    @questions.scores.get(pair) == latest_score(old @questions.scores, questions, pair)
+    @scores().get(pair) == latest_score((old self).scores(), questions, pair)
   }
 
   for at, question in questions {
     invariant @questions.has_every_open(@knowledge.book.answers)
     invariant every pair: Pair {
-      @questions.scores.get(pair) == latest_score(old @questions.scores, questions[..at], pair)
+      @scores().get(pair) == latest_score((old self).scores(), questions[..at], pair)
     }
 
     @questions.add(question)
@@ -65,7 +68,7 @@ export fn Survey.suggest(edit self, questions: [Question]) {
   @questions.advance(@knowledge)
 }
 
-spec fn latest_score(earlier: Map<Pair, Int>, questions: [Question], pair: Pair) -> Int? {
+spec fn latest_score(earlier: Scores, questions: [Question], pair: Pair) -> Int? {
   last = questions.last() else return earlier.get(pair)
   if Pair(last.first, last.second) == pair { return last.score }
   latest_score(earlier, questions[..questions.size - 1], pair)
@@ -79,10 +82,10 @@ export fn Survey.next_question(self) -> Question? {
 
   // **Never asked what's settled,** and nothing that's open is left out.
   claim if result is some(question) {
-    @questions.is_suggested(question) and is_open(@standing(), question.first, question.second)
+    is_suggested(@scores(), question) and is_open(@standing(), question.first, question.second)
   }
 
-  claim every pair, score in @questions.scores {
+  claim every pair, score in @scores() {
     if is_open(@standing(), pair.low, pair.high) {
       result is some(question)
         and (question.score >= score
@@ -93,14 +96,14 @@ export fn Survey.next_question(self) -> Question? {
 
   // **Asked about doubted groups only when no other question is left.**
   claim if result is some(question) and is_put_off(@standing(), question.first, question.second) {
-    every pair, _ in @questions.scores {
+    every pair, _ in @scores() {
       if is_open(@standing(), pair.low, pair.high) { is_put_off(@standing(), pair.low, pair.high) }
     }
   }
 
   // Ties go by the records' ids.
   claim every other: Question {
-    if @questions.is_suggested(other) and is_open(@standing(), other.first, other.second) {
+    if is_suggested(@scores(), other) and is_open(@standing(), other.first, other.second) {
       result is some(question)
         and (question == other or is_asked_before(@standing(), question, other))
     }
@@ -123,7 +126,7 @@ export fn Survey.open_questions(self) -> List<Question> {
 
   claim every question: Question {
     result.has(question)
-      == (@questions.is_suggested(question)
+      == (is_suggested(@scores(), question)
         and is_open(@standing(), question.first, question.second))
   }
 
@@ -186,7 +189,7 @@ export fn Survey.answer(edit self, answer: Answer) fails Refusal {
     is_added((old self).standing(), answer, @standing())
   }
 
-  claim identical(@questions.scores, old @questions.scores)
+  claim identical(@scores(), (old self).scores())
 
   // **"Unsure" implies nothing.**
   claim if answer.reply is :unsure {
@@ -217,7 +220,7 @@ export fn Survey.withdraw(edit self, id: AnswerId) -> Answer fails NoSuchAnswer 
     result.id == id and is_added(@standing(), result, (old self).standing())
   }
 
-  claim identical(@questions.scores, old @questions.scores)
+  claim identical(@scores(), (old self).scores())
 
   answer = @knowledge.book.answers.get(id) else fail NoSuchAnswer { id }
 
@@ -228,7 +231,7 @@ export fn Survey.withdraw(edit self, id: AnswerId) -> Answer fails NoSuchAnswer 
     @knowledge.remove(answer)
     @questions.reopen(members, @knowledge)
   } else {
-    across = @questions.pairs_across(@knowledge.groups, answer.first, answer.second)
+    across = @questions.suggestions.pairs_across(@knowledge.groups, answer.first, answer.second)
     @knowledge.remove(answer)
     @questions.reopen_pairs(across, @knowledge)
   }
@@ -273,7 +276,7 @@ export fn Survey.change(edit self, id: AnswerId, reply: Reply) -> Answer fails C
 
   // **No other answer is altered or withdrawn,** and no score changes.
   claim every other: AnswerId { other == id or @standing().get(other) == before.get(other) }
-  claim identical(@questions.scores, old @questions.scores)
+  claim identical(@scores(), (old self).scores())
 
   // A researcher can always fall back on "unsure".
   claim if before.has(id) and reply is :unsure { succeeds }
@@ -314,7 +317,7 @@ export fn Survey.if_withdrawn(self, id: AnswerId) -> Preview fails NoSuchAnswer 
   claim if succeeds {
     are_questions_in_order(rest, result.reopened) and every question: Question {
       result.reopened.has(question)
-        == (@questions.is_suggested(question)
+        == (is_suggested(@scores(), question)
           and is_open(rest, question.first, question.second)
           and not is_open(@standing(), question.first, question.second))
     }
@@ -333,7 +336,7 @@ export fn Survey.suspects(self, likely: Int) -> List<Suspect> {
 
   // **Every suspect is listed, and nothing else is.**
   claim every suspect: Suspect {
-    result.has(suspect) == is_suspect(@standing(), @questions.scores, likely, suspect)
+    result.has(suspect) == is_suspect(@standing(), @scores(), likely, suspect)
   }
 
   claim are_suspects_in_order(result)
@@ -350,7 +353,7 @@ export fn Survey.suspects(self, likely: Int) -> List<Suspect> {
 
   // Nor is one sent to an answer that all the scores agree with.
   claim every suspect in result {
-    any pair, score in @questions.scores {
+    any pair, score in @scores() {
       is_between(@standing(), suspect.answer, pair.low, pair.high)
         and suspect.answer.reply == if score >= likely { Reply.different } else { Reply.same }
     }
@@ -358,7 +361,7 @@ export fn Survey.suspects(self, likely: Int) -> List<Suspect> {
 
   proof joining.lone_answers_are_not_repeated(@standing())
   proof joining.sides_are_within_groups(@standing())
-  suspects.find(@knowledge, @questions, likely)
+  suspects.find(@knowledge, @questions.suggestions, likely)
 }
 
 // Returns the answers that stand, in order of id.

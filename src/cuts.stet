@@ -11,7 +11,7 @@ import ./answers { Answer, AnswerId, Link, Pair, RecordId, Suspect }
 import ./folding { crosses, spans }
 import ./knowledge { Knowledge }
 import ./meaning { Scores, count_across, is_between, is_weighed, stands_alone, without }
-import ./questions { Questions }
+import ./suggestions { Suggestions }
 import ./trees
 
 // What has one record in a part of a group, and the other in the rest of that group.
@@ -23,18 +23,23 @@ type Cut {
   unlike: Set<Pair>,
 }
 
-fn Cut.around(record: RecordId, knowledge: Knowledge, questions: Questions, likely: Int) -> Cut {
-  claim result.is_of([], record, knowledge, questions.scores, likely)
+fn Cut.around(
+  record: RecordId,
+  knowledge: Knowledge,
+  suggestions: Suggestions,
+  likely: Int,
+) -> Cut {
+  claim result.is_of([], record, knowledge, suggestions.scores, likely)
 
   answers = knowledge.book.about_one(record)
     .filter(answer => answer.reply is :same and answer.first != answer.second)
-  pairs = questions.pairs_with(record)
+  pairs = suggestions.pairs_with(record)
     .filter(pair => pair.low != pair.high and knowledge.groups.are_together(pair.low, pair.high))
 
   Cut {
     answers: Set.of(answers.map(answer => answer.id)),
-    alike: Set.of(pairs.filter(pair => questions.scores[pair] >= likely)),
-    unlike: Set.of(pairs.filter(pair => questions.scores[pair] < likely)),
+    alike: Set.of(pairs.filter(pair => suggestions.scores[pair] >= likely)),
+    unlike: Set.of(pairs.filter(pair => suggestions.scores[pair] < likely)),
   }
 }
 
@@ -67,12 +72,12 @@ fn in_only_one<T: Key + Plain>(take these: Set<T>, take those: Set<T>) -> Set<T>
 pub fn weigh_group(
   root: RecordId,
   knowledge: Knowledge,
-  questions: Questions,
+  suggestions: Suggestions,
   likely: Int,
 ) -> List<Suspect> {
   spec answers = knowledge.book.answers
 
-  claim every found in result { is_weighed(answers, questions.scores, likely, found) }
+  claim every found in result { is_weighed(answers, suggestions.scores, likely, found) }
   claim every _, answer in answers {
     if answer.reply is :same
         and knowledge.groups.are_together(root, answer.first)
@@ -84,20 +89,20 @@ pub fn weigh_group(
   // Each part's cut, under the member that's nearest to the root.
   var cuts = Map.of(
     knowledge.groups.members(root),
-    member => (member, Cut.around(member, knowledge, questions, likely)),
+    member => (member, Cut.around(member, knowledge, suggestions, likely)),
   )
 
   var weighed = List<Suspect>()
   links = trees.spanning(knowledge, root)
   for at, link in reverse links {
     invariant every part, cut in cuts {
-      cut.is_of(links[at..], part, knowledge, questions.scores, likely)
+      cut.is_of(links[at..], part, knowledge, suggestions.scores, likely)
     }
 
     invariant every index in 0..at { cuts.has(links[index].from) and cuts.has(links[index].to) }
 
     // Just those of the folded links that stand alone have been weighed.
-    invariant every found in weighed { is_weighed(answers, questions.scores, likely, found) }
+    invariant every found in weighed { is_weighed(answers, suggestions.scores, likely, found) }
     invariant every index in at..links.size {
       if answers.get(links[index].answer) is some(answer) and stands_alone(answers, answer) {
         any found in weighed { found.answer == answer }
@@ -106,14 +111,14 @@ pub fn weigh_group(
 
     answer = knowledge.book.answers[link.answer]
     cut = cuts[link.from]
-    proof cut_weighs_answer(cut, links, at, root, answer, knowledge, questions.scores, likely)
+    proof cut_weighs_answer(cut, links, at, root, answer, knowledge, suggestions.scores, likely)
     if cut.answers.size == 1 {
       weighed.push(Suspect { answer, pairs_against: cut.unlike.size, pairs_for: cut.alike.size })
     }
 
     spec before = cuts
     fold(edit cuts, link)
-    proof folding_keeps_cuts(before, cuts, links, at, knowledge, questions.scores, likely)
+    proof folding_keeps_cuts(before, cuts, links, at, knowledge, suggestions.scores, likely)
   }
 
   prove every _, answer in answers {

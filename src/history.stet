@@ -5,7 +5,7 @@
 part of sameplace
 
 spec fn are_alike(one: Survey, other: Survey) -> Bool {
-  one.standing() == other.standing() and one.questions.scores == other.questions.scores
+  one.standing() == other.standing() and one.scores() == other.scores()
 }
 
 proof fn mean_the_same(one: Survey, other: Survey) {
@@ -39,8 +39,8 @@ pub proof fn next_question_ignores_history(one: Survey, other: Survey) {
   mean_the_same(one, other)
 
   // Each survey's question is open in the other, so neither can come before the other.
-  prove if one.next_question() is some(this) { other.questions.is_suggested(this) }
-  prove if other.next_question() is some(that) { one.questions.is_suggested(that) }
+  prove if one.next_question() is some(this) { is_suggested(other.scores(), this) }
+  prove if other.next_question() is some(that) { is_suggested(one.scores(), that) }
 }
 
 pub proof fn questions_ignore_history(one: Survey, other: Survey) {
@@ -104,8 +104,8 @@ pub proof fn suspects_ignore_history(one: Survey, other: Survey, likely: Int) {
   claim one.suspects(likely) == other.suspects(likely)
 
   prove every suspect: Suspect {
-    is_suspect(one.standing(), one.questions.scores, likely, suspect)
-      == is_suspect(other.standing(), other.questions.scores, likely, suspect)
+    is_suspect(one.standing(), one.scores(), likely, suspect)
+      == is_suspect(other.standing(), other.scores(), likely, suspect)
   } by {
     weigh_the_same(one, other, likely, suspect.answer, true)
     weigh_the_same(one, other, likely, suspect.answer, false)
@@ -119,16 +119,16 @@ pub proof fn suspects_ignore_history(one: Survey, other: Survey, likely: Int) {
 proof fn weigh_the_same(one: Survey, other: Survey, likely: Int, answer: Answer, is_alike: Bool) {
   require are_alike(one, other)
   claim stands_alone(one.standing(), answer) == stands_alone(other.standing(), answer)
-  claim count_across(one.standing(), one.questions.scores, likely, answer, is_alike)
-    == count_across(other.standing(), other.questions.scores, likely, answer, is_alike)
+  claim count_across(one.standing(), one.scores(), likely, answer, is_alike)
+    == count_across(other.standing(), other.scores(), likely, answer, is_alike)
 
   joining.equal_answers_mean_the_same(
     without(one.standing(), answer.id),
     without(other.standing(), answer.id),
   )
-  permutation_of_equal_maps(one.questions.scores, other.questions.scores)
-  prove count_across(one.standing(), one.questions.scores, likely, answer, is_alike)
-    == count_across(one.standing(), other.questions.scores, likely, answer, is_alike)
+  permutation_of_equal_maps(one.scores(), other.scores())
+  prove count_across(one.standing(), one.scores(), likely, answer, is_alike)
+    == count_across(one.standing(), other.scores(), likely, answer, is_alike)
 }
 
 proof fn record_has_one_group(

@@ -102,6 +102,12 @@ pub spec fn stands_alone(answers: Answers, answer: Answer) -> Bool {
 // The latest score of each suggested pair.
 pub type Scores = Map<Pair, Int>
 
+// This is a pair that was suggested, with its latest score, and with the lower id first.
+pub spec fn is_suggested(scores: Scores, question: Question) -> Bool {
+  question.first <= question.second
+    and scores.get(Pair(question.first, question.second)) == question.score
+}
+
 // How many suggested pairs have one record in each of the answer's sides, and look like one place,
 // or else like two.
 pub spec fn count_across(

@@ -8,11 +8,12 @@
 
 import sorted { SortedMap }
 import ./answers { Pair, Question, RecordId }
-import ./groups { Groups }
-import ./index { Index }
 import ./joining
 import ./knowledge { Knowledge }
-import ./meaning { Answers, are_questions_in_order, is_open, is_put_off, outranks }
+import ./meaning {
+  Answers, Scores, are_questions_in_order, is_open, is_put_off, is_suggested, outranks,
+}
+import ./suggestions { Suggestions }
 import ./supposing { Supposition, is_near }
 
 // A suggested pair's place in a queue. Higher scores come first, and then lower ids.
@@ -30,31 +31,24 @@ fn question_at(rank: Rank) -> Question {
 }
 
 pub type Questions {
-  // Every pair that was ever suggested, since a withdrawal may open a settled one again.
-  pub readonly scores: Map<Pair, Int>,
-  // Each of those pairs, under both of its records.
-  mentions: Index<RecordId, Pair>,
+  pub readonly suggestions: Suggestions,
   // Every open pair is in one of these queues, and only one that's put off may be behind. A pair
   // that has been settled or put off is only dropped or moved when it reaches the front.
   ahead: SortedMap<Rank, ()>,
   behind: SortedMap<Rank, ()>,
 }
-  claim @ahead.is_valid() and holds_suggestions(@ahead, @scores)
-  claim @behind.is_valid() and holds_suggestions(@behind, @scores)
+  claim @ahead.is_valid() and holds_suggestions(@ahead, @suggestions.scores)
+  claim @behind.is_valid() and holds_suggestions(@behind, @suggestions.scores)
   claim every rank: Rank { not (@ahead.has(rank) and @behind.has(rank)) }
-  claim every record: RecordId, pair: Pair {
-    @mentions.has(record, pair)
-      == (@scores.has(pair) and (pair.low == record or pair.high == record))
-  }
 
-spec fn holds_suggestions(queue: SortedMap<Rank, ()>, scores: Map<Pair, Int>) -> Bool {
+spec fn holds_suggestions(queue: SortedMap<Rank, ()>, scores: Scores) -> Bool {
   every rank: Rank {
     if queue.has(rank) { scores.get(rank.pair) == flip(rank.flipped_score) }
   }
 }
 
 // A queue is never full, since a Map holds fewer than 2^32 entries.
-proof fn queue_is_bounded(queue: SortedMap<Rank, ()>, scores: Map<Pair, Int>) {
+proof fn queue_is_bounded(queue: SortedMap<Rank, ()>, scores: Scores) {
   require queue.is_valid(), holds_suggestions(queue, scores)
   claim queue.size <= scores.size
 
@@ -73,11 +67,11 @@ fn enqueue(edit queue: SortedMap<Rank, ()>, rank: Rank) {
 }
 
 pub spec fn Questions.is_ahead(self, pair: Pair) -> Bool {
-  @scores.get(pair) is some(score) and @ahead.has(rank_of(pair, score))
+  @suggestions.scores.get(pair) is some(score) and @ahead.has(rank_of(pair, score))
 }
 
 pub spec fn Questions.is_behind(self, pair: Pair) -> Bool {
-  @scores.get(pair) is some(score) and @behind.has(rank_of(pair, score))
+  @suggestions.scores.get(pair) is some(score) and @behind.has(rank_of(pair, score))
 }
 
 // The pair is in a queue, and isn't behind unless it's put off.
@@ -86,7 +80,7 @@ pub spec fn Questions.is_queued(self, pair: Pair, answers: Answers) -> Bool {
 }
 
 pub spec fn Questions.has_every_open(self, answers: Answers) -> Bool {
-  every pair, _ in @scores {
+  every pair, _ in @suggestions.scores {
     if is_open(answers, pair.low, pair.high) { @is_queued(pair, answers) }
   }
 }
@@ -100,79 +94,18 @@ pub spec fn Questions.starts_right(self, answers: Answers) -> Bool {
   }
 }
 
-// This is a pair that was suggested, with its latest score, and with the lower id first.
-pub spec fn Questions.is_suggested(self, question: Question) -> Bool {
-  question.first <= question.second
-    and @scores.get(Pair(question.first, question.second)) == question.score
-}
-
 pub fn Questions.new() -> Questions {
-  claim result.scores.is_empty() and result.first() is none
+  claim result.suggestions.scores.is_empty() and result.first() is none
 
-  Questions {
-    scores: Map(),
-    mentions: Index.new(),
-    ahead: SortedMap.new(),
-    behind: SortedMap.new(),
-  }
-}
-
-// Returns the suggested pairs that have this record.
-pub fn Questions.pairs_with(self, record: RecordId) -> List<Pair> {
-  claim every pair: Pair {
-    result.has(pair) == (@scores.has(pair) and (pair.low == record or pair.high == record))
-  }
-
-  @mentions.values(record)
-}
-
-// Returns the suggested pairs that have a record in each of two records' groups, or none if that's
-// one group. It only goes through the group that's less work.
-pub fn Questions.pairs_across(self, groups: Groups, a: RecordId, b: RecordId) -> List<Pair> {
-  claim every pair: Pair {
-    result.has(pair)
-      == (@scores.has(pair)
-        and not groups.are_together(a, b)
-        and groups.leaders_of(pair.low, pair.high) == groups.leaders_of(a, b))
-  }
-
-  if groups.are_together(a, b) { return [] }
-  (near, far) = groups.lighter_first(Pair(a, b), record => @mentions.count(record))
-  far_leader = groups.leader(far)
-  var found = List<Pair>()
-  members = groups.unsorted_members(near)
-  for at, member in members {
-    invariant every pair: Pair {
-      found.has(pair)
-        == (@scores.has(pair)
-          and groups.leaders_of(pair.low, pair.high) == groups.leaders_of(a, b)
-          and (members[..at].has(pair.low) or members[..at].has(pair.high)))
-    }
-
-    spec before = found
-    pairs = @mentions.values(member)
-    for index, pair in pairs {
-      invariant every each: Pair {
-        found.has(each)
-          == (before.has(each)
-            or (pairs[..index].has(each)
-              and groups.leaders_of(each.low, each.high) == groups.leaders_of(a, b)))
-      }
-
-      other = if pair.low == member { pair.high } else { pair.low }
-      if groups.leader(other) == far_leader { found.push(pair) }
-    }
-  }
-
-  found
+  Questions { suggestions: Suggestions.new(), ahead: SortedMap.new(), behind: SortedMap.new() }
 }
 
 // Returns the question at the front. It's only sure to be the one to ask after `advance`.
 pub fn Questions.first(self) -> Question? {
-  claim if result is some(question) { @is_suggested(question) }
+  claim if result is some(question) { is_suggested(@suggestions.scores, question) }
 
   claim every other: Question {
-    if @is_suggested(other) and @is_ahead(Pair(other.first, other.second)) {
+    if is_suggested(@suggestions.scores, other) and @is_ahead(Pair(other.first, other.second)) {
       result is some(question)
         and @is_ahead(Pair(question.first, question.second))
         and (question == other or outranks(question, other))
@@ -180,7 +113,7 @@ pub fn Questions.first(self) -> Question? {
   }
 
   claim every other: Question {
-    if @is_suggested(other) and @is_behind(Pair(other.first, other.second)) {
+    if is_suggested(@suggestions.scores, other) and @is_behind(Pair(other.first, other.second)) {
       result is some(question)
         and (@is_ahead(Pair(question.first, question.second))
           or question == other
@@ -197,7 +130,7 @@ pub fn Questions.open(self, knowledge: Knowledge) -> List<Question> {
 
   claim every question: Question {
     result.has(question)
-      == (@is_suggested(question)
+      == (is_suggested(@suggestions.scores, question)
         and is_open(knowledge.book.answers, question.first, question.second))
   }
 
@@ -221,7 +154,7 @@ pub fn Questions.open(self, knowledge: Knowledge) -> List<Question> {
   }
 
   ranks = sooner + later
-  prove every pair, score in @scores {
+  prove every pair, score in @suggestions.scores {
     if knowledge.is_open(pair) { ranks.has(rank_of(pair, score)) }
   }
 
@@ -259,7 +192,7 @@ fn merged(these: [Rank], those: [Rank]) -> List<Rank> {
 pub fn Questions.reopened(self, then: Supposition) -> List<Question> {
   claim every question: Question {
     result.has(question)
-      == (@is_suggested(question)
+      == (is_suggested(@suggestions.scores, question)
         and is_open(then.rest(), question.first, question.second)
         and not is_open(then.now.book.answers, question.first, question.second))
   }
@@ -279,12 +212,12 @@ pub fn Questions.reopened(self, then: Supposition) -> List<Question> {
   prove every rank in later { is_put_off(then.rest(), rank.pair.low, rank.pair.high) }
   ordered = sooner + later
   prove every rank: Rank { ordered.has(rank) == ranks.has(rank) }
-  prove every pair, score in @scores {
+  prove every pair, score in @suggestions.scores {
     if would_reopen(then, pair) { ordered.has(rank_of(pair, score)) }
   }
 
   prove every rank in ordered {
-    @is_suggested(question_at(rank)) and would_reopen(then, rank.pair)
+    is_suggested(@suggestions.scores, question_at(rank)) and would_reopen(then, rank.pair)
   }
 
   ordered.map(question_at)
@@ -298,7 +231,8 @@ spec fn would_reopen(then: Supposition, pair: Pair) -> Bool {
 fn Questions.reopened_ranks(self, then: Supposition) -> Set<Rank> {
   claim every rank: Rank {
     result.has(rank)
-      == (@scores.get(rank.pair) == flip(rank.flipped_score) and would_reopen(then, rank.pair))
+      == (@suggestions.scores.get(rank.pair) == flip(rank.flipped_score)
+        and would_reopen(then, rank.pair))
   }
 
   claim every rank in result {
@@ -314,7 +248,7 @@ fn Questions.reopened_ranks(self, then: Supposition) -> Set<Rank> {
 
   var found = Set<Rank>()
   if then.withdrawn.reply is not :same {
-    across = @pairs_across(then.now.groups, then.withdrawn.first, then.withdrawn.second)
+    across = @suggestions.pairs_across(then.now.groups, then.withdrawn.first, then.withdrawn.second)
     @gather_reopened(edit found, across, then)
     return found
   }
@@ -323,12 +257,12 @@ fn Questions.reopened_ranks(self, then: Supposition) -> Set<Rank> {
   for at, member in members {
     invariant every rank: Rank {
       found.has(rank)
-        == (@scores.get(rank.pair) == flip(rank.flipped_score)
+        == (@suggestions.scores.get(rank.pair) == flip(rank.flipped_score)
           and would_reopen(then, rank.pair)
           and (members[..at].has(rank.pair.low) or members[..at].has(rank.pair.high)))
     }
 
-    @gather_reopened(edit found, @mentions.values(member), then)
+    @gather_reopened(edit found, @suggestions.pairs_with(member), then)
   }
 
   found
@@ -337,13 +271,13 @@ fn Questions.reopened_ranks(self, then: Supposition) -> Set<Rank> {
 // Adds the ranks of those of these pairs that a withdrawal would open.
 fn Questions.gather_reopened(self, edit found: Set<Rank>, pairs: [Pair], then: Supposition) {
   proved require every pair in pairs {
-    @scores.has(pair) and is_near(then.now.groups, then.withdrawn, pair.low, pair.high)
+    @suggestions.scores.has(pair) and is_near(then.now.groups, then.withdrawn, pair.low, pair.high)
   }
 
   claim every rank: Rank {
     found.has(rank)
       == ((old found).has(rank)
-        or (@scores.get(rank.pair) == flip(rank.flipped_score)
+        or (@suggestions.scores.get(rank.pair) == flip(rank.flipped_score)
           and would_reopen(then, rank.pair)
           and pairs.has(rank.pair)))
   }
@@ -352,12 +286,14 @@ fn Questions.gather_reopened(self, edit found: Set<Rank>, pairs: [Pair], then: S
     invariant every rank: Rank {
       found.has(rank)
         == ((old found).has(rank)
-          or (@scores.get(rank.pair) == flip(rank.flipped_score)
+          or (@suggestions.scores.get(rank.pair) == flip(rank.flipped_score)
             and would_reopen(then, rank.pair)
             and pairs[..at].has(rank.pair)))
     }
 
-    if then.is_open(pair) and not then.now.is_open(pair) { found.add(rank_of(pair, @scores[pair])) }
+    if then.is_open(pair) and not then.now.is_open(pair) {
+      found.add(rank_of(pair, @suggestions.scores[pair]))
+    }
   }
 }
 
@@ -366,7 +302,8 @@ pub fn Questions.add(edit self, question: Question) {
   spec added = Pair(question.first, question.second)
 
   claim every pair: Pair {
-    @scores.get(pair) == if pair == added { some(question.score) } else { (old @scores).get(pair) }
+    @suggestions.scores.get(pair)
+      == if pair == added { some(question.score) } else { (old @suggestions.scores).get(pair) }
   }
 
   claim every pair: Pair {
@@ -377,15 +314,13 @@ pub fn Questions.add(edit self, question: Question) {
     @is_behind(pair) == (pair != added and (old self).is_behind(pair))
   }
 
-  proof queue_is_bounded(@ahead, @scores)
+  proof queue_is_bounded(@ahead, @suggestions.scores)
   pair = Pair(question.first, question.second)
-  if @scores.put(pair, question.score) is some(earlier) {
+  if @suggestions.put(pair, question.score) is some(earlier) {
     _ = @ahead.remove(rank_of(pair, earlier))
     _ = @behind.remove(rank_of(pair, earlier))
   }
 
-  @mentions.add(pair.low, pair)
-  @mentions.add(pair.high, pair)
   enqueue(edit @ahead, rank_of(pair, question.score))
 }
 
@@ -393,22 +328,22 @@ pub fn Questions.add(edit self, question: Question) {
 pub fn Questions.reopen(edit self, records: [RecordId], knowledge: Knowledge) {
   spec answers = knowledge.book.answers
 
-  claim identical(@scores, old @scores)
-  claim every pair, _ in @scores {
+  claim identical(@suggestions.scores, old @suggestions.scores)
+  claim every pair, _ in @suggestions.scores {
     @is_queued(pair, answers)
       == ((old self).is_queued(pair, answers)
         or (knowledge.is_open(pair) and (records.has(pair.low) or records.has(pair.high))))
   }
 
   for at, record in records {
-    invariant every pair, _ in @scores {
+    invariant every pair, _ in @suggestions.scores {
       @is_queued(pair, answers)
         == ((old self).is_queued(pair, answers)
           or (knowledge.is_open(pair)
             and (records[..at].has(pair.low) or records[..at].has(pair.high))))
     }
 
-    @reopen_pairs(@mentions.values(record), knowledge)
+    @reopen_pairs(@suggestions.pairs_with(record), knowledge)
   }
 }
 
@@ -416,16 +351,16 @@ pub fn Questions.reopen(edit self, records: [RecordId], knowledge: Knowledge) {
 pub fn Questions.reopen_pairs(edit self, pairs: [Pair], knowledge: Knowledge) {
   spec answers = knowledge.book.answers
 
-  proved require every pair in pairs { @scores.has(pair) }
+  proved require every pair in pairs { @suggestions.scores.has(pair) }
 
-  claim identical(@scores, old @scores)
-  claim every pair, _ in @scores {
+  claim identical(@suggestions.scores, old @suggestions.scores)
+  claim every pair, _ in @suggestions.scores {
     @is_queued(pair, answers)
       == ((old self).is_queued(pair, answers) or (knowledge.is_open(pair) and pairs.has(pair)))
   }
 
   for at, pair in pairs {
-    invariant every each, _ in @scores {
+    invariant every each, _ in @suggestions.scores {
       @is_queued(each, answers)
         == ((old self).is_queued(each, answers)
           or (knowledge.is_open(each) and pairs[..at].has(each)))
@@ -439,10 +374,10 @@ pub fn Questions.reopen_pairs(edit self, pairs: [Pair], knowledge: Knowledge) {
 fn Questions.place(edit self, pair: Pair, knowledge: Knowledge) {
   spec answers = knowledge.book.answers
 
-  proved require @scores.has(pair)
+  proved require @suggestions.scores.has(pair)
 
-  claim identical(@scores, old @scores)
-  claim every each, _ in @scores {
+  claim identical(@suggestions.scores, old @suggestions.scores)
+  claim every each, _ in @suggestions.scores {
     @is_queued(each, answers) == (each == pair or (old self).is_queued(each, answers))
   }
 
@@ -450,9 +385,9 @@ fn Questions.place(edit self, pair: Pair, knowledge: Knowledge) {
     @ahead.size < old @ahead.size
   }
 
-  proof queue_is_bounded(@ahead, @scores)
-  proof queue_is_bounded(@behind, @scores)
-  rank = rank_of(pair, @scores[pair])
+  proof queue_is_bounded(@ahead, @suggestions.scores)
+  proof queue_is_bounded(@behind, @suggestions.scores)
+  rank = rank_of(pair, @suggestions.scores[pair])
   if knowledge.is_put_off(pair) {
     _ = @ahead.remove(rank)
     enqueue(edit @behind, rank)
@@ -469,11 +404,11 @@ pub fn Questions.advance(edit self, knowledge: Knowledge) {
 
   proved require @has_every_open(answers)
 
-  claim identical(@scores, old @scores)
+  claim identical(@suggestions.scores, old @suggestions.scores)
   claim @has_every_open(answers) and @starts_right(answers)
 
   while @ahead.first()?.key is some(rank) {
-    invariant identical(@scores, old @scores) and @has_every_open(answers)
+    invariant identical(@suggestions.scores, old @suggestions.scores) and @has_every_open(answers)
     decreases @ahead.size
 
     if not knowledge.is_open(rank.pair) {

@@ -9,20 +9,20 @@ import ./knowledge { Knowledge }
 import ./meaning {
   Scores, are_suspects_in_order, count_across, is_suspect, is_weighed, stands_alone, without,
 }
-import ./questions { Questions }
+import ./suggestions { Suggestions }
 
 // Returns the suspects, with the greatest lead first, and then by id.
-pub fn find(knowledge: Knowledge, questions: Questions, likely: Int) -> List<Suspect> {
+pub fn find(knowledge: Knowledge, suggestions: Suggestions, likely: Int) -> List<Suspect> {
   claim every suspect: Suspect {
-    result.has(suspect) == is_suspect(knowledge.book.answers, questions.scores, likely, suspect)
+    result.has(suspect) == is_suspect(knowledge.book.answers, suggestions.scores, likely, suspect)
   }
 
   claim are_suspects_in_order(result)
 
-  var weighed = weigh_merges(knowledge, questions, likely)
-  weighed.extend(weigh_differences(knowledge, questions.scores, likely))
+  var weighed = weigh_merges(knowledge, suggestions, likely)
+  weighed.extend(weigh_differences(knowledge, suggestions.scores, likely))
   prove every found: Suspect {
-    weighed.has(found) == is_weighed(knowledge.book.answers, questions.scores, likely, found)
+    weighed.has(found) == is_weighed(knowledge.book.answers, suggestions.scores, likely, found)
   }
 
   suspects = weighed.keys().filter(found => found.pairs_against > found.pairs_for)
@@ -40,12 +40,12 @@ fn in_order(suspects: [Suspect]) -> List<Suspect> {
 }
 
 // Returns each "same" answer that stands alone, with its counts.
-fn weigh_merges(knowledge: Knowledge, questions: Questions, likely: Int) -> Set<Suspect> {
+fn weigh_merges(knowledge: Knowledge, suggestions: Suggestions, likely: Int) -> Set<Suspect> {
   spec answers = knowledge.book.answers
 
-  claim every found in result { is_weighed(answers, questions.scores, likely, found) }
+  claim every found in result { is_weighed(answers, suggestions.scores, likely, found) }
   claim every found: Suspect {
-    if found.answer.reply is :same and is_weighed(answers, questions.scores, likely, found) {
+    if found.answer.reply is :same and is_weighed(answers, suggestions.scores, likely, found) {
       result.has(found)
     }
   }
@@ -57,13 +57,13 @@ fn weigh_merges(knowledge: Knowledge, questions: Questions, likely: Int) -> Set<
       every done in groups[..at] {
         if found.answer.reply is :same
             and done.has(found.answer.first)
-            and is_weighed(answers, questions.scores, likely, found) {
+            and is_weighed(answers, suggestions.scores, likely, found) {
           weighed.has(found)
         }
       }
     }
 
-    weighed.extend(cuts.weigh_group(group[0], knowledge, questions, likely))
+    weighed.extend(cuts.weigh_group(group[0], knowledge, suggestions, likely))
   }
 
   // An answer about a record and itself may be in no group, but it never stands alone.
