@@ -24,6 +24,7 @@ import ./src/questions { Questions }
 import ./src/searching
 import ./src/supposing { Supposition }
 import ./src/suspects
+import ./src/touched { TouchedPairs }
 
 // What's known about a survey's records, and what's left to ask.
 pub type Survey { knowledge: Knowledge, questions: Questions }
@@ -224,18 +225,9 @@ export fn Survey.withdraw(edit self, id: AnswerId) -> Answer fails NoSuchAnswer 
 
   answer = @knowledge.book.answers.get(id) else fail NoSuchAnswer { id }
 
-  // Whatever a "same" answer helped to settle or to put off has a record in its group. For any
-  // other answer, it has a record in each of its two groups.
-  if answer.reply is :same {
-    members = @knowledge.groups.members(answer.first)
-    @knowledge.remove(answer)
-    @questions.reopen(members, @knowledge)
-  } else {
-    across = @questions.suggestions.pairs_across(@knowledge.groups, answer.first, answer.second)
-    @knowledge.remove(answer)
-    @questions.reopen_pairs(across, @knowledge)
-  }
-
+  touched = TouchedPairs.new(@questions.suggestions, @knowledge.groups, answer)
+  @knowledge.remove(answer)
+  @questions.requeue(touched, @knowledge)
   proof joining.removing_opens_little(
     old @knowledge.groups,
     old @knowledge.book.answers,

@@ -282,9 +282,9 @@ pub proof fn adding_opens_nothing(groups: Groups, before: Answers, answer: Answe
   }
 }
 
-// The pair has a record in the answer's group if that's "same", and otherwise one in each of its
-// two groups.
-pub spec fn is_affected(groups: Groups, answer: Answer, a: RecordId, b: RecordId) -> Bool {
+// Withdrawing a "same" answer touches each pair that has a record in its group. Withdrawing any
+// other answer touches each pair that has a record in each of its two groups.
+pub spec fn is_touched(groups: Groups, answer: Answer, a: RecordId, b: RecordId) -> Bool {
   if answer.reply is :same {
     groups.are_together(answer.first, a) or groups.are_together(answer.first, b)
   } else {
@@ -293,7 +293,7 @@ pub spec fn is_affected(groups: Groups, answer: Answer, a: RecordId, b: RecordId
   }
 }
 
-// Taking away an answer opens or brings back no other pairs than those.
+// Taking away an answer only opens or brings back pairs that it touches.
 pub proof fn removing_opens_little(
   groups: Groups,
   before: Answers,
@@ -304,12 +304,12 @@ pub proof fn removing_opens_little(
     is_supported(groups, before),
     is_added(after, answer, before)
   claim every a: RecordId, b: RecordId {
-    if is_open(after, a, b) and not is_open(before, a, b) { is_affected(groups, answer, a, b) }
+    if is_open(after, a, b) and not is_open(before, a, b) { is_touched(groups, answer, a, b) }
   }
 
   claim every a: RecordId, b: RecordId {
     if is_open(after, a, b) and is_put_off(before, a, b) and not is_put_off(after, a, b) {
-      is_affected(groups, answer, a, b)
+      is_touched(groups, answer, a, b)
     }
   }
 

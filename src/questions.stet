@@ -8,13 +8,14 @@
 
 import sorted { SortedMap }
 import ./answers { Pair, Question, RecordId }
-import ./joining
+import ./joining { is_touched }
 import ./knowledge { Knowledge }
 import ./meaning {
   Answers, Scores, are_questions_in_order, is_open, is_put_off, is_suggested, outranks,
 }
 import ./suggestions { Suggestions }
-import ./supposing { Supposition, is_near }
+import ./supposing { Supposition }
+import ./touched { TouchedPairs }
 
 // A suggested pair's place in a queue. Higher scores come first, and then lower ids.
 data Rank { flipped_score: Int, pair: Pair }
@@ -236,7 +237,7 @@ fn Questions.reopened_ranks(self, then: Supposition) -> Set<Rank> {
   }
 
   claim every rank in result {
-    is_near(then.now.groups, then.withdrawn, rank.pair.low, rank.pair.high)
+    is_touched(then.now.groups, then.withdrawn, rank.pair.low, rank.pair.high)
   }
 
   proof joining.removing_opens_little(
@@ -246,55 +247,32 @@ fn Questions.reopened_ranks(self, then: Supposition) -> Set<Rank> {
     then.rest(),
   )
 
-  var found = Set<Rank>()
-  if then.withdrawn.reply is not :same {
-    across = @suggestions.pairs_across(then.now.groups, then.withdrawn.first, then.withdrawn.second)
-    @gather_reopened(edit found, across, then)
-    return found
-  }
-
-  members = then.now.groups.members(then.withdrawn.first)
-  for at, member in members {
-    invariant every rank: Rank {
-      found.has(rank)
-        == (@suggestions.scores.get(rank.pair) == flip(rank.flipped_score)
-          and would_reopen(then, rank.pair)
-          and (members[..at].has(rank.pair.low) or members[..at].has(rank.pair.high)))
+  var found = Set<Rank>(), left = TouchedPairs.new(@suggestions, then.now.groups, then.withdrawn)
+  while left.next(@suggestions) is some(pair) {
+    invariant every pair: Pair {
+      if left.has(pair, @suggestions.scores) {
+        @suggestions.scores.has(pair)
+          and is_touched(then.now.groups, then.withdrawn, pair.low, pair.high)
+      }
     }
 
-    @gather_reopened(edit found, @suggestions.pairs_with(member), then)
-  }
-
-  found
-}
-
-// Adds the ranks of those of these pairs that a withdrawal would open.
-fn Questions.gather_reopened(self, edit found: Set<Rank>, pairs: [Pair], then: Supposition) {
-  proved require every pair in pairs {
-    @suggestions.scores.has(pair) and is_near(then.now.groups, then.withdrawn, pair.low, pair.high)
-  }
-
-  claim every rank: Rank {
-    found.has(rank)
-      == ((old found).has(rank)
-        or (@suggestions.scores.get(rank.pair) == flip(rank.flipped_score)
-          and would_reopen(then, rank.pair)
-          and pairs.has(rank.pair)))
-  }
-
-  for at, pair in pairs {
     invariant every rank: Rank {
-      found.has(rank)
-        == ((old found).has(rank)
+      (found.has(rank)
           or (@suggestions.scores.get(rank.pair) == flip(rank.flipped_score)
             and would_reopen(then, rank.pair)
-            and pairs[..at].has(rank.pair)))
+            and left.has(rank.pair, @suggestions.scores)))
+        == (@suggestions.scores.get(rank.pair) == flip(rank.flipped_score)
+          and would_reopen(then, rank.pair))
     }
+
+    decreases (left.unlisted.size, left.listed.size)
 
     if then.is_open(pair) and not then.now.is_open(pair) {
       found.add(rank_of(pair, @suggestions.scores[pair]))
     }
   }
+
+  found
 }
 
 // Adds a pair, or gives it a new score.
@@ -324,47 +302,35 @@ pub fn Questions.add(edit self, question: Question) {
   enqueue(edit @ahead, rank_of(pair, question.score))
 }
 
-// Queues every pair that has one of these records and is open.
-pub fn Questions.reopen(edit self, records: [RecordId], knowledge: Knowledge) {
+// Puts each open pair that a withdrawal touched back in the right queue.
+pub fn Questions.requeue(edit self, take pairs: TouchedPairs, knowledge: Knowledge) {
   spec answers = knowledge.book.answers
+  spec scores = old @suggestions.scores
 
-  claim identical(@suggestions.scores, old @suggestions.scores)
-  claim every pair, _ in @suggestions.scores {
+  proved require every pair: Pair {
+    if pairs.has(pair, @suggestions.scores) { @suggestions.scores.has(pair) }
+  }
+
+  claim identical(@suggestions.scores, scores)
+  claim every pair, _ in scores {
     @is_queued(pair, answers)
       == ((old self).is_queued(pair, answers)
-        or (knowledge.is_open(pair) and (records.has(pair.low) or records.has(pair.high))))
+        or (knowledge.is_open(pair) and (old pairs).has(pair, scores)))
   }
 
-  for at, record in records {
-    invariant every pair, _ in @suggestions.scores {
-      @is_queued(pair, answers)
-        == ((old self).is_queued(pair, answers)
-          or (knowledge.is_open(pair)
-            and (records[..at].has(pair.low) or records[..at].has(pair.high))))
+  while pairs.next(@suggestions) is some(pair) {
+    invariant identical(@suggestions.scores, scores)
+    invariant every each: Pair {
+      if pairs.has(each, scores) { scores.has(each) }
     }
 
-    @reopen_pairs(@suggestions.pairs_with(record), knowledge)
-  }
-}
-
-// Queues those of these pairs that are open.
-pub fn Questions.reopen_pairs(edit self, pairs: [Pair], knowledge: Knowledge) {
-  spec answers = knowledge.book.answers
-
-  proved require every pair in pairs { @suggestions.scores.has(pair) }
-
-  claim identical(@suggestions.scores, old @suggestions.scores)
-  claim every pair, _ in @suggestions.scores {
-    @is_queued(pair, answers)
-      == ((old self).is_queued(pair, answers) or (knowledge.is_open(pair) and pairs.has(pair)))
-  }
-
-  for at, pair in pairs {
-    invariant every each, _ in @suggestions.scores {
-      @is_queued(each, answers)
+    invariant every each, _ in scores {
+      (@is_queued(each, answers) or (knowledge.is_open(each) and pairs.has(each, scores)))
         == ((old self).is_queued(each, answers)
-          or (knowledge.is_open(each) and pairs[..at].has(each)))
+          or (knowledge.is_open(each) and (old pairs).has(each, scores)))
     }
+
+    decreases (pairs.unlisted.size, pairs.listed.size)
 
     if knowledge.is_open(pair) { @place(pair, knowledge) }
   }

@@ -4,15 +4,14 @@
 import ./answers { Answer, Pair, RecordId, Reply, Sides }
 import ./filing { Heading, heading_for }
 import ./groups { Groups }
-import ./joining { is_supported }
+import ./joining { is_supported, is_touched }
 import ./knowledge { Knowledge, rejoin }
 import ./meaning {
   Answers, are_apart, are_joined, is_between, is_group_of, is_open, is_put_off, stands_alone,
   without,
 }
 
-// It only answers for pairs that have a record in the group of the answer's first record. A
-// withdrawal changes nothing for any other pair.
+// It only answers for the pairs that the withdrawal would touch.
 pub type Supposition {
   pub readonly now: read Knowledge,
   pub readonly withdrawn: Answer,
@@ -26,7 +25,7 @@ pub type Supposition {
   claim if @withdrawn.reply is :same {
     every heading: Heading {
       @refiled.has(heading) == any _, answer in without(@now.book.answers, @withdrawn.id) {
-        is_near(@now.groups, @withdrawn, answer.first, answer.second)
+        is_touched(@now.groups, @withdrawn, answer.first, answer.second)
           and answer.reply is not :same
           and new_heading(
             @now.groups, @withdrawn, @parts, answer.first, answer.reply, answer.second,
@@ -37,11 +36,6 @@ pub type Supposition {
 
 // The answers that would stand.
 pub spec fn Supposition.rest(self) -> Answers { without(@now.book.answers, @withdrawn.id) }
-
-// One of the two records is in the group of the answer's first record.
-pub spec fn is_near(groups: Groups, answer: Answer, a: RecordId, b: RecordId) -> Bool {
-  groups.are_together(answer.first, a) or groups.are_together(answer.first, b)
-}
 
 // The parts stay within the answer's group, and the new leaders are right for the other answers.
 spec fn is_regrouped(now: Knowledge, withdrawn: Answer, parts: Groups) -> Bool {
@@ -78,7 +72,7 @@ pub fn Supposition.new(now: Knowledge, withdrawn: Answer) -> Supposition {
     prove every answer: Answer {
       others.has(answer)
         == (rest.get(answer.id) == answer
-          and is_near(now.groups, withdrawn, answer.first, answer.second))
+          and is_touched(now.groups, withdrawn, answer.first, answer.second))
     }
 
     rejoin(edit parts, others, proof_only(rest), proof_only(members))
@@ -174,7 +168,7 @@ fn Supposition.leader(self, record: RecordId) -> RecordId {
 
 // Says whether an answer would still give this reply about the groups of these two records.
 fn Supposition.has_reply(self, a: RecordId, reply: Reply, b: RecordId) -> Bool {
-  claim if reply is not :same and is_near(@now.groups, @withdrawn, a, b) {
+  claim if reply is not :same and is_touched(@now.groups, @withdrawn, a, b) {
     result
       == any _, answer in @rest() { answer.reply == reply and is_between(@rest(), answer, a, b) }
   }
@@ -187,7 +181,7 @@ fn Supposition.has_reply(self, a: RecordId, reply: Reply, b: RecordId) -> Bool {
 }
 
 fn Supposition.is_unknown(self, a: RecordId, b: RecordId) -> Bool {
-  proved require is_near(@now.groups, @withdrawn, a, b)
+  proved require is_touched(@now.groups, @withdrawn, a, b)
 
   claim result == not (are_joined(@rest(), a, b) or are_apart(@rest(), a, b))
 
@@ -195,7 +189,7 @@ fn Supposition.is_unknown(self, a: RecordId, b: RecordId) -> Bool {
 }
 
 pub fn Supposition.is_open(self, pair: Pair) -> Bool {
-  proved require is_near(@now.groups, @withdrawn, pair.low, pair.high)
+  proved require is_touched(@now.groups, @withdrawn, pair.low, pair.high)
 
   claim result == is_open(@rest(), pair.low, pair.high)
 
@@ -203,7 +197,7 @@ pub fn Supposition.is_open(self, pair: Pair) -> Bool {
 }
 
 pub fn Supposition.is_put_off(self, pair: Pair) -> Bool {
-  claim if is_near(@now.groups, @withdrawn, pair.low, pair.high) {
+  claim if is_touched(@now.groups, @withdrawn, pair.low, pair.high) {
     result == is_put_off(@rest(), pair.low, pair.high)
   }
 
