@@ -1,10 +1,4 @@
-// Chooses what to ask the researcher next.
-//
-// The likeliest pair goes first. A "same" answer grows a group, and after that one answer about any
-// member settles them all. A "different" answer between two parts of groups that are still to be
-// merged may have to be given again for the other parts, so it's best left for later.
-//
-// A pair from two groups that the researcher was unsure of is put off until no other is left.
+// Queues the suggested pairs, so that the next one to ask is always at the front.
 
 import sorted { SortedMap }
 import ./answers { Pair, Question, RecordId }
@@ -13,23 +7,10 @@ import ./knowledge { Knowledge }
 import ./meaning {
   Answers, Scores, are_questions_in_order, is_open, is_put_off, is_suggested, outranks,
 }
+import ./ranks { Rank, are_ranks_in_order, in_asking_order, is_current, question_at, rank_of }
 import ./suggestions { Suggestions }
 import ./supposing { Supposition }
 import ./touched { TouchedPairs }
-
-// A suggested pair's place in a queue. Higher scores come first, and then lower ids.
-data Rank { flipped_score: Int, pair: Pair }
-
-Rank is Ordered
-
-// Reverses the order of the scores, and undoes itself. Plain negation would overflow for one Int.
-fn flip(score: Int) -> Int { -1 - score }
-
-fn rank_of(pair: Pair, score: Int) -> Rank { Rank { flipped_score: flip(score), pair } }
-
-fn question_at(rank: Rank) -> Question {
-  Question { first: rank.pair.low, second: rank.pair.high, score: flip(rank.flipped_score) }
-}
 
 pub type Questions {
   pub readonly suggestions: Suggestions,
@@ -44,7 +25,7 @@ pub type Questions {
 
 spec fn holds_suggestions(queue: SortedMap<Rank, ()>, scores: Scores) -> Bool {
   every rank: Rank {
-    if queue.has(rank) { scores.get(rank.pair) == flip(rank.flipped_score) }
+    if queue.has(rank) { is_current(scores, rank) }
   }
 }
 
@@ -138,28 +119,12 @@ pub fn Questions.open(self, knowledge: Knowledge) -> List<Question> {
   claim are_questions_in_order(knowledge.book.answers, result)
 
   (ahead, behind) = (open_ranks(@ahead, knowledge), open_ranks(@behind, knowledge))
-  sooner = ahead.filter(rank => not knowledge.is_put_off(rank.pair))
-  later = merged(ahead.filter(rank => knowledge.is_put_off(rank.pair)), behind)
-  prove every rank in behind { knowledge.is_put_off(rank.pair) }
-  prove sooner.strictly_sorted((a, b) => a < b)
-  prove every rank in sooner {
-    not is_put_off(knowledge.book.answers, rank.pair.low, rank.pair.high)
-  }
-
-  prove every rank in later {
-    is_put_off(knowledge.book.answers, rank.pair.low, rank.pair.high)
-  }
-
-  prove every rank: Rank {
-    (sooner.has(rank) or later.has(rank)) == (ahead.has(rank) or behind.has(rank))
-  }
-
-  ranks = sooner + later
-  prove every pair, score in @suggestions.scores {
-    if knowledge.is_open(pair) { ranks.has(rank_of(pair, score)) }
-  }
-
-  ranks.map(question_at)
+  in_asking_order(
+    ahead,
+    behind,
+    pair => knowledge.is_put_off(pair),
+    proof_only(knowledge.book.answers),
+  )
 }
 
 fn open_ranks(queue: SortedMap<Rank, ()>, knowledge: Knowledge) -> List<Rank> {
@@ -169,24 +134,12 @@ fn open_ranks(queue: SortedMap<Rank, ()>, knowledge: Knowledge) -> List<Rank> {
     result.has(rank) == (queue.has(rank) and knowledge.is_open(rank.pair))
   }
 
-  claim result.strictly_sorted((a, b) => a < b)
+  claim are_ranks_in_order(result)
 
   proof queue.is_ascending_when_valid()
   ranks = queue.keys()
-  prove ranks.strictly_sorted((a, b) => a < b)
+  prove are_ranks_in_order(ranks)
   ranks.filter(rank => knowledge.is_open(rank.pair))
-}
-
-fn merged(these: [Rank], those: [Rank]) -> List<Rank> {
-  proved require these.strictly_sorted((a, b) => a < b), those.strictly_sorted((a, b) => a < b)
-  proved require every rank in these { not those.has(rank) }
-
-  claim every rank: Rank { result.has(rank) == (these.has(rank) or those.has(rank)) }
-  claim result.strictly_sorted((a, b) => a < b)
-
-  var ranks = these + those
-  ranks.sort()
-  ranks
 }
 
 // Returns the questions that a withdrawal would open, with those that would be put off last.
@@ -200,28 +153,8 @@ pub fn Questions.reopened(self, then: Supposition) -> List<Question> {
 
   claim are_questions_in_order(then.rest(), result)
 
-  ranks = @reopened_ranks(then).keys().sorted()
-  prove ranks.strictly_sorted((a, b) => a < b)
-  prove every rank in ranks {
-    then.is_put_off(rank.pair) == is_put_off(then.rest(), rank.pair.low, rank.pair.high)
-  }
-
-  sooner = ranks.filter(rank => not then.is_put_off(rank.pair))
-  later = ranks.filter(rank => then.is_put_off(rank.pair))
-  prove sooner.strictly_sorted((a, b) => a < b) and later.strictly_sorted((a, b) => a < b)
-  prove every rank in sooner { not is_put_off(then.rest(), rank.pair.low, rank.pair.high) }
-  prove every rank in later { is_put_off(then.rest(), rank.pair.low, rank.pair.high) }
-  ordered = sooner + later
-  prove every rank: Rank { ordered.has(rank) == ranks.has(rank) }
-  prove every pair, score in @suggestions.scores {
-    if would_reopen(then, pair) { ordered.has(rank_of(pair, score)) }
-  }
-
-  prove every rank in ordered {
-    is_suggested(@suggestions.scores, question_at(rank)) and would_reopen(then, rank.pair)
-  }
-
-  ordered.map(question_at)
+  found = @reopened_ranks(then).keys().sorted()
+  in_asking_order(found, [], pair => then.is_put_off(pair), proof_only(then.rest()))
 }
 
 spec fn would_reopen(then: Supposition, pair: Pair) -> Bool {
@@ -231,9 +164,7 @@ spec fn would_reopen(then: Supposition, pair: Pair) -> Bool {
 
 fn Questions.reopened_ranks(self, then: Supposition) -> Set<Rank> {
   claim every rank: Rank {
-    result.has(rank)
-      == (@suggestions.scores.get(rank.pair) == flip(rank.flipped_score)
-        and would_reopen(then, rank.pair))
+    result.has(rank) == (is_current(@suggestions.scores, rank) and would_reopen(then, rank.pair))
   }
 
   claim every rank in result {
@@ -258,11 +189,10 @@ fn Questions.reopened_ranks(self, then: Supposition) -> Set<Rank> {
 
     invariant every rank: Rank {
       (found.has(rank)
-          or (@suggestions.scores.get(rank.pair) == flip(rank.flipped_score)
+          or (is_current(@suggestions.scores, rank)
             and would_reopen(then, rank.pair)
             and left.has(rank.pair, @suggestions.scores)))
-        == (@suggestions.scores.get(rank.pair) == flip(rank.flipped_score)
-          and would_reopen(then, rank.pair))
+        == (is_current(@suggestions.scores, rank) and would_reopen(then, rank.pair))
     }
 
     decreases (left.unlisted.size, left.listed.size)
