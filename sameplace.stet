@@ -20,9 +20,9 @@ import ./src/meaning {
   is_added, is_asked_before, is_best_chain, is_between, is_checked_before, is_group_of, is_open,
   is_path, is_put_off, is_suggested, is_suspect, is_whole_group, rule_out, stands_alone, without,
 }
+import ./src/previews
 import ./src/questions { Questions }
 import ./src/searching
-import ./src/supposing { Supposition }
 import ./src/suspects
 import ./src/touched { TouchedPairs }
 
@@ -316,8 +316,7 @@ export fn Survey.if_withdrawn(self, id: AnswerId) -> Preview fails NoSuchAnswer 
   }
 
   answer = @knowledge.book.answers.get(id) else fail NoSuchAnswer { id }
-  then = Supposition.new(@knowledge, answer)
-  Preview { sides: then.sides(), reopened: @questions.reopened(then) }
+  previews.preview(@knowledge, @questions.suggestions, answer)
 }
 
 // Returns the answers that stand alone, and have more pairs across their sides against them than

@@ -1,15 +1,13 @@
 // Queues the suggested pairs, so that the next one to ask is always at the front.
 
 import sorted { SortedMap }
-import ./answers { Pair, Question, RecordId }
-import ./joining { is_touched }
+import ./answers { Pair, Question }
 import ./knowledge { Knowledge }
 import ./meaning {
   Answers, Scores, are_questions_in_order, is_open, is_put_off, is_suggested, outranks,
 }
 import ./ranks { Rank, are_ranks_in_order, in_asking_order, is_current, question_at, rank_of }
 import ./suggestions { Suggestions }
-import ./supposing { Supposition }
 import ./touched { TouchedPairs }
 
 pub type Questions {
@@ -140,69 +138,6 @@ fn open_ranks(queue: SortedMap<Rank, ()>, knowledge: Knowledge) -> List<Rank> {
   ranks = queue.keys()
   prove are_ranks_in_order(ranks)
   ranks.filter(rank => knowledge.is_open(rank.pair))
-}
-
-// Returns the questions that a withdrawal would open, with those that would be put off last.
-pub fn Questions.reopened(self, then: Supposition) -> List<Question> {
-  claim every question: Question {
-    result.has(question)
-      == (is_suggested(@suggestions.scores, question)
-        and is_open(then.rest(), question.first, question.second)
-        and not is_open(then.now.book.answers, question.first, question.second))
-  }
-
-  claim are_questions_in_order(then.rest(), result)
-
-  found = @reopened_ranks(then).keys().sorted()
-  in_asking_order(found, [], pair => then.is_put_off(pair), proof_only(then.rest()))
-}
-
-spec fn would_reopen(then: Supposition, pair: Pair) -> Bool {
-  is_open(then.rest(), pair.low, pair.high)
-    and not is_open(then.now.book.answers, pair.low, pair.high)
-}
-
-fn Questions.reopened_ranks(self, then: Supposition) -> Set<Rank> {
-  claim every rank: Rank {
-    result.has(rank) == (is_current(@suggestions.scores, rank) and would_reopen(then, rank.pair))
-  }
-
-  claim every rank in result {
-    is_touched(then.now.groups, then.withdrawn, rank.pair.low, rank.pair.high)
-  }
-
-  proof joining.removing_opens_little(
-    then.now.groups,
-    then.now.book.answers,
-    then.withdrawn,
-    then.rest(),
-  )
-
-  var found = Set<Rank>(), left = TouchedPairs.new(@suggestions, then.now.groups, then.withdrawn)
-  while left.next(@suggestions) is some(pair) {
-    invariant every pair: Pair {
-      if left.has(pair, @suggestions.scores) {
-        @suggestions.scores.has(pair)
-          and is_touched(then.now.groups, then.withdrawn, pair.low, pair.high)
-      }
-    }
-
-    invariant every rank: Rank {
-      (found.has(rank)
-          or (is_current(@suggestions.scores, rank)
-            and would_reopen(then, rank.pair)
-            and left.has(rank.pair, @suggestions.scores)))
-        == (is_current(@suggestions.scores, rank) and would_reopen(then, rank.pair))
-    }
-
-    decreases (left.unlisted.size, left.listed.size)
-
-    if then.is_open(pair) and not then.now.is_open(pair) {
-      found.add(rank_of(pair, @suggestions.scores[pair]))
-    }
-  }
-
-  found
 }
 
 // Adds a pair, or gives it a new score.
