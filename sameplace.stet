@@ -18,7 +18,8 @@ import ./src/meaning {
   Answers, Path, Scores, are_answers_in_order, are_apart, are_groups_in_order, are_joined,
   are_questions_in_order, are_records_in_order, are_suspects_in_order, count_across, is_about,
   is_added, is_asked_before, is_best_chain, is_between, is_checked_before, is_group_of, is_open,
-  is_path, is_put_off, is_suggested, is_suspect, is_whole_group, rule_out, stands_alone, without,
+  is_path, is_preview, is_put_off, is_suggested, is_suspect, is_whole_group, rule_out, stands_alone,
+  without,
 }
 import ./src/previews
 import ./src/questions { Questions }
@@ -292,28 +293,10 @@ export fn Survey.change(edit self, id: AnswerId, reply: Reply) -> Answer fails C
 // Shows what withdrawing an answer would do, and changes nothing. A "same" or "different" answer
 // stands alone if its records would be unknown to each other without it, and only then has sides.
 export fn Survey.if_withdrawn(self, id: AnswerId) -> Preview fails NoSuchAnswer {
-  spec rest = without(@standing(), id)
-
   claim never panics
   claim fails == not @standing().has(id)
   claim if fails NoSuchAnswer { id: missing } { missing == id }
-
-  claim if succeeds and @standing().get(id) is some(answer) {
-    (result.sides is not none) == stands_alone(@standing(), answer)
-      and if result.sides is some(sides) {
-        is_group_of(rest, sides.first, answer.first)
-          and is_group_of(rest, sides.second, answer.second)
-      }
-  }
-
-  claim if succeeds {
-    are_questions_in_order(rest, result.reopened) and every question: Question {
-      result.reopened.has(question)
-        == (is_suggested(@scores(), question)
-          and is_open(rest, question.first, question.second)
-          and not is_open(@standing(), question.first, question.second))
-    }
-  }
+  claim if succeeds { is_preview(@standing(), @scores(), @standing()[id], result) }
 
   answer = @knowledge.book.answers.get(id) else fail NoSuchAnswer { id }
   previews.preview(@knowledge, @questions.suggestions, answer)

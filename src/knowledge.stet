@@ -59,6 +59,12 @@ pub fn Knowledge.is_put_off(self, pair: Pair) -> Bool {
   @filed.count(heading_for(@groups, pair.low, :unsure, pair.high)) > 0
 }
 
+// Says whether another answer gives this reply, "different" or "unsure", about this one's two
+// groups.
+pub fn Knowledge.has_other_between(self, answer: Answer, reply: Reply) -> Bool {
+  @filed.has_other(heading_for(@groups, answer.first, reply, answer.second), answer.id)
+}
+
 // Returns the "unsure" answers whose records nothing else has settled, in order of id.
 pub fn Knowledge.doubts(self) -> List<Answer> {
   @book.all().filter(

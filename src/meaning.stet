@@ -1,7 +1,7 @@
 // Says what a set of answers means, in the terms that the claims use. None of this is ever run, and
 // it calls none of the code that it judges.
 
-import ./answers { Answer, AnswerId, Link, Pair, Question, RecordId, Reply, Suspect }
+import ./answers { Answer, AnswerId, Link, Pair, Preview, Question, RecordId, Reply, Suspect }
 
 pub type Answers = Map<AnswerId, Answer>
 
@@ -240,4 +240,22 @@ pub spec fn is_asked_before(answers: Answers, a: Question, b: Question) -> Bool 
 
 pub spec fn are_questions_in_order(answers: Answers, questions: [Question]) -> Bool {
   questions.strictly_sorted((a, b) => is_asked_before(answers, a, b))
+}
+
+// The preview has the answer's sides if it stands alone, and the questions that aren't open now and
+// would be without it, in the order that they'd have.
+pub spec fn is_preview(answers: Answers, scores: Scores, answer: Answer, preview: Preview) -> Bool {
+  rest = without(answers, answer.id)
+  (preview.sides is not none) == stands_alone(answers, answer)
+    and (if preview.sides is some(sides) {
+      is_group_of(rest, sides.first, answer.first)
+        and is_group_of(rest, sides.second, answer.second)
+    })
+    and are_questions_in_order(rest, preview.reopened)
+    and every question: Question {
+      preview.reopened.has(question)
+        == (is_suggested(scores, question)
+          and is_open(rest, question.first, question.second)
+          and not is_open(answers, question.first, question.second))
+    }
 }

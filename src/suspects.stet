@@ -86,11 +86,7 @@ fn weigh_differences(knowledge: Knowledge, scores: Scores, likely: Int) -> List<
 
   between = count_between_groups(knowledge.groups, scores, likely)
   lone = knowledge.book.all().filter(
-    answer => answer.reply is :different
-      and not knowledge.filed.has_other(
-        heading_for(knowledge.groups, answer.first, :different, answer.second),
-        answer.id,
-      )
+    answer => answer.reply is :different and not knowledge.has_other_between(answer, :different)
   )
 
   prove every answer: Answer {
