@@ -115,7 +115,7 @@ fn questions_that_would_reopen(
   proof joining.removing_opens_little(now.groups, answers, withdrawn, rest)
 
   var found = Set<Rank>(), left = TouchedPairs.new(suggestions, now.groups, withdrawn)
-  while left.next(suggestions) is some(pair) {
+  while left.next_batch(suggestions) is some(batch) {
     invariant every each: Pair {
       if left.has(each, scores) {
         scores.has(each) and is_touched(now.groups, withdrawn, each.low, each.high)
@@ -130,12 +130,24 @@ fn questions_that_would_reopen(
       }
     }
 
-    decreases (left.unlisted.size, left.listed.size)
+    decreases left.batch_count()
 
-    would_be_open = not would_be_settled(pair) and not now.book.has_other_doubt(pair, withdrawn.id)
-    prove would_be_open == is_open(rest, pair.low, pair.high)
-    if would_be_open and not now.is_open(pair) {
-      found.add(rank_of(pair, suggestions.scores[pair]))
+    spec before = found
+    for at, pair in batch {
+      invariant every rank: Rank {
+        found.has(rank)
+          == (before.has(rank)
+            or (is_current(scores, rank)
+              and would_reopen(answers, withdrawn, rank.pair)
+              and batch[..at].has(rank.pair)))
+      }
+
+      would_be_open =
+        not would_be_settled(pair) and not now.book.has_other_doubt(pair, withdrawn.id)
+      prove would_be_open == is_open(rest, pair.low, pair.high)
+      if would_be_open and not now.is_open(pair) {
+        found.add(rank_of(pair, suggestions.scores[pair]))
+      }
     }
   }
 

@@ -183,7 +183,7 @@ pub fn Questions.requeue(edit self, take pairs: TouchedPairs, knowledge: Knowled
         or (knowledge.is_open(pair) and (old pairs).has(pair, scores)))
   }
 
-  while pairs.next(@suggestions) is some(pair) {
+  while pairs.next_batch(@suggestions) is some(batch) {
     invariant identical(@suggestions.scores, scores)
     invariant every each: Pair {
       if pairs.has(each, scores) { scores.has(each) }
@@ -195,9 +195,19 @@ pub fn Questions.requeue(edit self, take pairs: TouchedPairs, knowledge: Knowled
           or (knowledge.is_open(each) and (old pairs).has(each, scores)))
     }
 
-    decreases (pairs.unlisted.size, pairs.listed.size)
+    decreases pairs.batch_count()
 
-    if knowledge.is_open(pair) { @place(pair, knowledge) }
+    spec before = self
+    for at, pair in batch {
+      invariant identical(@suggestions.scores, scores)
+      invariant every each, _ in scores {
+        @is_queued(each, answers)
+          == (before.is_queued(each, answers)
+            or (knowledge.is_open(each) and batch[..at].has(each)))
+      }
+
+      if knowledge.is_open(pair) { @place(pair, knowledge) }
+    }
   }
 }
 

@@ -7,18 +7,20 @@ import ./joining { is_touched }
 import ./meaning { Scores }
 import ./suggestions { Suggestions }
 
-// The touched pairs that `next` has yet to return. A group can have far more pairs than records, so
-// its pairs are only listed for one record at a time.
+// The touched pairs that `next_batch` has yet to return. A group can have far more pairs than
+// records, so its pairs are only listed for one record at a time.
 pub type TouchedPairs {
-  pub readonly listed: Deque<Pair>,
+  listed: List<Pair>,
   // Every suggested pair that has one of these records is still to be listed.
-  pub readonly unlisted: Deque<RecordId>,
+  unlisted: Deque<RecordId>,
 }
 
 pub spec fn TouchedPairs.has(self, pair: Pair, scores: Scores) -> Bool {
-  @listed.items().has(pair)
+  @listed.has(pair)
     or (scores.has(pair) and (@unlisted.items().has(pair.low) or @unlisted.items().has(pair.high)))
 }
+
+pub spec fn TouchedPairs.batch_count(self) -> Int { min(@listed.size, 1) + @unlisted.size }
 
 // The groups have to be those from before the withdrawal.
 pub fn TouchedPairs.new(
@@ -32,34 +34,29 @@ pub fn TouchedPairs.new(
   }
 
   if withdrawn.reply is :same {
-    TouchedPairs { listed: Deque(), unlisted: Deque.of(groups.members(withdrawn.first)) }
+    TouchedPairs { listed: [], unlisted: Deque.of(groups.unsorted_members(withdrawn.first)) }
   } else {
     across = suggestions.pairs_across(groups, withdrawn.first, withdrawn.second)
-    TouchedPairs { listed: Deque.of(across), unlisted: Deque() }
+    TouchedPairs { listed: across, unlisted: Deque() }
   }
 }
 
-// Returns another of the pairs, if any is left. A pair that's inside a group comes twice.
-pub fn TouchedPairs.next(edit self, suggestions: Suggestions) -> Pair? {
+// Returns some more of the pairs, or none at the end. A pair that's inside a group is in two
+// batches.
+pub fn TouchedPairs.next_batch(edit self, suggestions: Suggestions) -> List<Pair>? {
   spec scores = suggestions.scores
 
   claim every pair: Pair {
-    (old self).has(pair, scores) == (result == pair or @has(pair, scores))
+    (old self).has(pair, scores)
+      == ((result is some(batch) and batch.has(pair)) or @has(pair, scores))
   }
 
   claim if result is none {
     every pair: Pair { not @has(pair, scores) }
   } else {
-    (@unlisted.size, @listed.size) < (old @unlisted.size, old @listed.size)
+    @batch_count() < (old self).batch_count()
   }
 
-  while @listed.is_empty() {
-    invariant every pair: Pair { @has(pair, scores) == (old self).has(pair, scores) }
-    invariant (@unlisted.size, @listed.size) <= (old @unlisted.size, old @listed.size)
-    decreases @unlisted.size
-
-    @listed = Deque.of(suggestions.pairs_with(try @unlisted.pop_front()))
-  }
-
-  @listed.pop_front()
+  if not @listed.is_empty() { return replace(edit @listed, []) }
+  suggestions.pairs_with(try @unlisted.pop_front())
 }
