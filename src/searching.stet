@@ -1,13 +1,13 @@
 // Says what the search for a chain knows as it goes, and what follows from that. None of this is
-// ever run.
+// ever run. chains.stet says what each half's links and rim are.
 
 import ./answers { Link, RecordId }
-import ./chains { can_follow }
+import ./chains { GoalHalf, StartHalf, can_follow }
 import ./groups { Groups }
 import ./joining { follows_answers, is_supported, keeps_apart }
 import ./meaning {
-  Answers, Chain, Path, are_apart, are_joined, explains, is_best_chain, is_chain, is_evidence,
-  is_lightest, is_path, is_shortest, weight, with_digit,
+  Answers, Chain, are_apart, are_joined, explains, is_best_chain, is_chain, is_evidence,
+  is_lightest, is_shortest, weight, with_digit,
 }
 
 // What stays the same during a search.
@@ -15,11 +15,11 @@ pub spec data Search { answers: Answers, groups: Groups, start: RecordId, goal: 
 
 pub spec data Weight { value: Int }
 
-// Each record that the search has met, with the weight of the chain that it found from there.
-pub type Met = SpecMap<RecordId, Weight>
+// Each record that the goal's half has met, with the weight of its chain from there to the goal.
+pub type GoalWeights = SpecMap<RecordId, Weight>
 
-pub spec fn weight_at(met: Met, record: RecordId) -> Int {
-  if met.get(record) is some(found) { found.value } else { 0 }
+pub spec fn weight_at(weights: GoalWeights, record: RecordId) -> Int {
+  if weights.get(record) is some(found) { found.value } else { 0 }
 }
 
 pub spec fn Search.allows(self, link: Link) -> Bool {
@@ -28,154 +28,162 @@ pub spec fn Search.allows(self, link: Link) -> Bool {
 
 // The record is the end that a half began at, or was met before the one at this position.
 pub spec fn is_met_before(
-  ways: Map<RecordId, Link>,
+  links: Map<RecordId, Link>,
   end: RecordId,
   record: RecordId,
   at: Int,
 ) -> Bool {
-  record == end or (ways.position(record) is some(earlier) and earlier < at)
+  record == end or (links.position(record) is some(earlier) and earlier < at)
 }
 
-// Each record that was met, apart from the goal, has a link to one that was met before it.
-pub spec fn Search.leads_to_goal(self, ways: Map<RecordId, Link>, met: Met) -> Bool {
-  not ways.has(@goal)
-    and weight_at(met, @goal) == 0
+// Each record that the goal's half met, apart from the goal, has a link to one that it met before.
+pub spec fn Search.leads_to_goal(self, links: Map<RecordId, Link>, weights: GoalWeights) -> Bool {
+  not links.has(@goal)
+    and weight_at(weights, @goal) == 0
     and (every record: RecordId {
-      met.has(record) == (record == @goal or ways.has(record)) and weight_at(met, record) >= 0
+      weights.has(record) == (record == @goal or links.has(record))
+        and weight_at(weights, record) >= 0
     })
-    and every from, link in ways {
+    and every from, link in links {
       link.from == from
         and @allows(link)
-        and met.has(link.to)
-        and ways.position(from) is some(at)
-        and is_met_before(ways, @goal, link.to, at)
-        and weight_at(met, from) == with_digit(weight_at(met, link.to), link.answer)
+        and weights.has(link.to)
+        and links.position(from) is some(at)
+        and is_met_before(links, @goal, link.to, at)
+        and weight_at(weights, from) == with_digit(weight_at(weights, link.to), link.answer)
     }
 }
 
-// The link has nothing better to offer the record that it comes from.
-pub spec fn is_tried(met: Met, link: Link) -> Bool {
-  met.has(link.from)
-    and weight_at(met, link.from) <= with_digit(weight_at(met, link.to), link.answer)
+// The goal's half has met the record that the link comes from, and the link offers it nothing
+// better.
+pub spec fn is_tried_from_goal(weights: GoalWeights, link: Link) -> Bool {
+  weights.has(link.from)
+    and weight_at(weights, link.from) <= with_digit(weight_at(weights, link.to), link.answer)
 }
 
-// The search has tried every link into the records that it met, unless they're still waiting.
-pub spec fn Search.has_tried_all_but(self, met: Met, waiting: [RecordId]) -> Bool {
+// The goal's half has tried every link into the records that it met, apart from its rim.
+pub spec fn Search.has_tried_from_goal(self, weights: GoalWeights, rim: [RecordId]) -> Bool {
   every link: Link {
-    if @allows(link) and met.has(link.to) and not waiting.has(link.to) { is_tried(met, link) }
+    if @allows(link) and weights.has(link.to) and not rim.has(link.to) {
+      is_tried_from_goal(weights, link)
+    }
   }
 }
 
-// The waiting records have all been met, and the lightest is at the front.
-pub spec fn wait_in_order(met: Met, waiting: [RecordId]) -> Bool {
-  (every record in waiting { met.has(record) })
-    and waiting.strictly_sorted((a, b) => weight_at(met, a) < weight_at(met, b))
+// The records of the goal's rim have all been met, and the lightest is at the front.
+pub spec fn is_goal_rim_in_order(weights: GoalWeights, rim: [RecordId]) -> Bool {
+  (every record in rim { weights.has(record) })
+    and rim.strictly_sorted((a, b) => weight_at(weights, a) < weight_at(weights, b))
 }
 
-// All that the goal's half knows between one record and the next.
+// All that the goal's half knows between one record and the next. While it spreads, the rim here is
+// the rest of its old one, and then the new one so far.
 pub spec fn Search.has_spread_from_goal(
   self,
-  ways: Map<RecordId, Link>,
-  met: Met,
-  waiting: [RecordId],
+  links: Map<RecordId, Link>,
+  weights: GoalWeights,
+  rim: [RecordId],
 ) -> Bool {
-  @leads_to_goal(ways, met)
-    and @has_tried_all_but(met, waiting)
-    and wait_in_order(met, waiting)
-    // Any chain through a waiting record will outweigh all that have been found.
+  @leads_to_goal(links, weights)
+    and @has_tried_from_goal(weights, rim)
+    and is_goal_rim_in_order(weights, rim)
+    // Any chain through the rim will outweigh all that have been found.
     and every record: RecordId {
-      every next in waiting { weight_at(met, record) <= weight_at(met, next) * (1 << 64) }
+      every next in rim {
+        weight_at(weights, record) <= weight_at(weights, next) * (1 << 64)
+      }
     }
 }
 
 pub spec data Depth { value: Int }
 
-// How many links from the start each record that its half has met is, and how many its rim is.
-pub spec data Reach { depths: SpecMap<RecordId, Depth>, radius: Int }
+// Each record that the start's half has met, with its number of links from the start. The radius is
+// that number for its rim.
+pub spec data StartReach { depths: SpecMap<RecordId, Depth>, radius: Int }
 
-pub spec fn depth_at(reach: Reach, record: RecordId) -> Int {
+pub spec fn depth_at(reach: StartReach, record: RecordId) -> Int {
   if reach.depths.get(record) is some(found) { found.value } else { 0 }
 }
 
-// Each record that was met, apart from the start, has a link from one that's a step nearer to it.
+// Each record that the start's half met, apart from the start, has a link from one a step nearer.
 pub spec fn Search.leads_from_start(
   self,
-  ways: Map<RecordId, Link>,
-  reach: Reach,
+  links: Map<RecordId, Link>,
+  reach: StartReach,
   rim: [RecordId],
 ) -> Bool {
-  not ways.has(@start)
+  not links.has(@start)
     and depth_at(reach, @start) == 0
     and (every record: RecordId {
-      reach.depths.has(record) == (record == @start or ways.has(record))
+      reach.depths.has(record) == (record == @start or links.has(record))
         and 0 <= depth_at(reach, record) <= reach.radius
         and rim.has(record)
           == (reach.depths.has(record) and depth_at(reach, record) == reach.radius)
     })
-    and every to, link in ways {
+    and every to, link in links {
       link.to == to
         and @allows(link)
         and reach.depths.has(link.from)
-        and ways.position(to) is some(at)
-        and is_met_before(ways, @start, link.from, at)
+        and links.position(to) is some(at)
+        and is_met_before(links, @start, link.from, at)
         and depth_at(reach, to) == depth_at(reach, link.from) + 1
     }
 }
 
-// The link has nothing better to offer the record that it leads to.
-pub spec fn is_passed(ways: Map<RecordId, Link>, reach: Reach, link: Link) -> Bool {
+// The start's half has met the record that the link leads to, and the link offers it nothing
+// better.
+pub spec fn is_tried_from_start(links: Map<RecordId, Link>, reach: StartReach, link: Link) -> Bool {
   reach.depths.has(link.to)
     and (depth_at(reach, link.to) <= depth_at(reach, link.from)
       or (depth_at(reach, link.to) == depth_at(reach, link.from) + 1
-        and ways.get(link.to) is some(way)
-        and way.answer <= link.answer))
+        and links.get(link.to) is some(kept)
+        and kept.answer <= link.answer))
 }
 
-// The start's half has passed every link out of the records that it met, apart from its rim.
+// The start's half has tried every link out of the records that it met, apart from its rim.
 pub spec fn Search.has_spread_from_start(
   self,
-  ways: Map<RecordId, Link>,
-  reach: Reach,
+  links: Map<RecordId, Link>,
+  reach: StartReach,
   rim: [RecordId],
 ) -> Bool {
-  @leads_from_start(ways, reach, rim) and every link: Link {
+  @leads_from_start(links, reach, rim) and every link: Link {
     if @allows(link) and reach.depths.has(link.from) and not rim.has(link.from) {
-      is_passed(ways, reach, link)
+      is_tried_from_start(links, reach, link)
     }
   }
 }
 
-pub spec fn Reach.with_record(self, record: RecordId) -> Reach {
-  Reach { ..self, depths: @depths.with_entry(record, Depth { value: @radius }) }
+pub spec fn StartReach.with_record(self, record: RecordId) -> StartReach {
+  StartReach { ..self, depths: @depths.with_entry(record, Depth { value: @radius }) }
 }
 
-// The start's half is partway to a new rim, and has yet to leave the waiting records of its old
+// The start's half is partway to a new rim, and has yet to try the links out of the rest of its old
 // one.
-pub spec fn Search.is_spreading(
+pub spec fn Search.is_spreading_from_start(
   self,
-  old_ways: Map<RecordId, Link>,
-  old_reach: Reach,
-  waiting: [RecordId],
-  ways: Map<RecordId, Link>,
-  reach: Reach,
-  rim: [RecordId],
+  before: StartHalf,
+  rest_of_old_rim: [RecordId],
+  half: StartHalf,
 ) -> Bool {
-  @leads_from_start(ways, reach, rim)
-    and reach.radius == old_reach.radius + 1
-    and ways.size == old_ways.size + rim.size
+  @leads_from_start(half.links, half.reach, half.rim)
+    and half.reach.radius == before.reach.radius + 1
+    and half.links.size == before.links.size + half.rim.size
     and (every record: RecordId {
-      rim.has(record) == (ways.position(record) is some(at) and at >= old_ways.size)
+      half.rim.has(record) == (half.links.position(record) is some(at) and at >= before.links.size)
     })
     and (every record: RecordId {
-      if rim.has(record) {
-        not old_reach.depths.has(record)
+      if half.rim.has(record) {
+        not before.reach.depths.has(record)
       } else {
-        reach.depths.get(record) == old_reach.depths.get(record)
+        half.reach.depths.get(record) == before.reach.depths.get(record)
       }
     })
     and every link: Link {
-      if @allows(link) and old_reach.depths.has(link.from) and not waiting.has(link.from) {
-        is_passed(ways, reach, link)
+      if @allows(link)
+          and before.reach.depths.has(link.from)
+          and not rest_of_old_rim.has(link.from) {
+        is_tried_from_start(half.links, half.reach, link)
       }
     }
 }
@@ -187,7 +195,7 @@ pub spec fn Search.is_route(self, chain: [Link], a: RecordId, b: RecordId) -> Bo
 
 // No route to the goal weighs less than `best` from any record that's as near to the start as this
 // one, and only one from this record weighs as little.
-pub spec fn Search.is_best_way_on(self, reach: Reach, record: RecordId, best: Int) -> Bool {
+pub spec fn Search.is_best_route_on(self, reach: StartReach, record: RecordId, best: Int) -> Bool {
   every other: Chain, from: RecordId {
     if @is_route(other.links, from, @goal)
         and reach.depths.has(from)
@@ -240,109 +248,90 @@ proof fn a_link_leads_in(search: Search, is_inside: fn(RecordId) -> Bool) {
   }
 }
 
-pub proof fn halves_go_on(
-  search: Search,
-  near_ways: Map<RecordId, Link>,
-  reach: Reach,
-  near_rim: [RecordId],
-  far_ways: Map<RecordId, Link>,
-  met: Met,
-  far_rim: [RecordId],
-) {
+pub proof fn halves_go_on(search: Search, start_half: StartHalf, goal_half: GoalHalf) {
   spec (answers, groups, start, goal) = (search.answers, search.groups, search.start, search.goal)
 
   require follows_answers(groups, answers), is_supported(groups, answers)
   require every id, answer in answers { answer.id == id }
   require are_joined(answers, start, goal) or are_apart(answers, start, goal)
-  require search.has_spread_from_start(near_ways, reach, near_rim)
-  require search.has_spread_from_goal(far_ways, met, far_rim)
+  require search.has_spread_from_start(start_half.links, start_half.reach, start_half.rim)
+  require search.has_spread_from_goal(goal_half.links, goal_half.weights, goal_half.rim)
 
-  claim near_rim.size > 0 or reach.depths.has(goal)
-  claim far_rim.size > 0 or met.has(start)
+  claim start_half.rim.size > 0 or start_half.reach.depths.has(goal)
+  claim goal_half.rim.size > 0 or goal_half.weights.has(start)
 
-  if near_rim.size == 0 and not reach.depths.has(goal) {
-    a_link_leads_in(search, record => not reach.depths.has(record))
+  if start_half.rim.size == 0 and not start_half.reach.depths.has(goal) {
+    a_link_leads_in(search, record => not start_half.reach.depths.has(record))
   }
 
-  if far_rim.size == 0 { a_link_leads_in(search, record => met.has(record)) }
+  if goal_half.rim.size == 0 {
+    a_link_leads_in(search, record => goal_half.weights.has(record))
+  }
 }
 
-// A chain that follows the ways has the weight that the search gave its first record.
-pub proof fn followed_chain_weighs(
-  search: Search,
-  ways: Map<RecordId, Link>,
-  met: Met,
-  chain: [Link],
-  from: RecordId,
-) {
-  require search.leads_to_goal(ways, met), is_chain(search.answers, chain, from, search.goal)
-  require every link in chain { ways.get(link.from) == link }
-  claim weight(chain) == weight_at(met, from)
+// A chain that follows the links of the goal's half has the weight that this half gave its first
+// record.
+pub proof fn followed_chain_weighs(search: Search, half: GoalHalf, chain: [Link], from: RecordId) {
+  require search.leads_to_goal(half.links, half.weights),
+    is_chain(search.answers, chain, from, search.goal)
+  require every link in chain { half.links.get(link.from) == link }
+  claim weight(chain) == weight_at(half.weights, from)
   decreases chain.size
 
-  if chain.size > 0 {
-    followed_chain_weighs(search, ways, met, chain[1..], chain[0].to)
-  }
+  if chain.size > 0 { followed_chain_weighs(search, half, chain[1..], chain[0].to) }
 }
 
 // The goal's half has done at least as well as a route, unless that outweighs all that it found.
 proof fn no_route_is_lighter(
   search: Search,
-  ways: Map<RecordId, Link>,
-  met: Met,
-  waiting: [RecordId],
+  links: Map<RecordId, Link>,
+  weights: GoalWeights,
+  rim: [RecordId],
   chain: [Link],
   from: RecordId,
 ) {
-  require search.has_spread_from_goal(ways, met, waiting), search.is_route(chain, from, search.goal)
-  claim (met.has(from) and weight_at(met, from) <= weight(chain))
-    or every record: RecordId { weight_at(met, record) < weight(chain) }
+  require search.has_spread_from_goal(links, weights, rim),
+    search.is_route(chain, from, search.goal)
+  claim (weights.has(from) and weight_at(weights, from) <= weight(chain))
+    or every record: RecordId { weight_at(weights, record) < weight(chain) }
   decreases chain.size
 
   if chain.size > 0 {
-    no_route_is_lighter(search, ways, met, waiting, chain[1..], chain[0].to)
+    no_route_is_lighter(search, links, weights, rim, chain[1..], chain[0].to)
   }
 }
 
 // The best chain goes through the first record of the goal's rim that the start's half has met.
-pub proof fn middle_is_best(
-  search: Search,
-  ways: Map<RecordId, Link>,
-  met: Met,
-  rim: [RecordId],
-  reach: Reach,
-  at: Int,
-) {
-  require search.has_spread_from_goal(ways, met, rim), 0 <= at < rim.size
-  require every earlier in 0..at { not reach.depths.has(rim[earlier]) }
+pub proof fn middle_is_best(search: Search, half: GoalHalf, reach: StartReach, at: Int) {
+  require search.has_spread_from_goal(half.links, half.weights, half.rim), 0 <= at < half.rim.size
+  require every earlier in 0..at { not reach.depths.has(half.rim[earlier]) }
   require every record: RecordId {
-    if reach.depths.has(record) and met.has(record) { rim.has(record) }
+    if reach.depths.has(record) and half.weights.has(record) { half.rim.has(record) }
   }
 
-  claim search.is_best_way_on(reach, rim[at], weight_at(met, rim[at]))
+  claim search.is_best_route_on(reach, half.rim[at], weight_at(half.weights, half.rim[at]))
 
-  best = weight_at(met, rim[at])
+  best = weight_at(half.weights, half.rim[at])
   prove every other: Chain, from: RecordId {
     if search.is_route(other.links, from, search.goal) and reach.depths.has(from) {
-      best < weight(other.links) or (best == weight(other.links) and from == rim[at])
+      best < weight(other.links) or (best == weight(other.links) and from == half.rim[at])
     }
   } by {
-    no_route_is_lighter(search, ways, met, rim, other.links, from)
+    no_route_is_lighter(search, half.links, half.weights, half.rim, other.links, from)
   }
 }
 
 // If the best chain goes through a record, it gets there by the link that the start's half kept.
-pub proof fn step_back_is_best(
-  search: Search,
-  ways: Map<RecordId, Link>,
-  reach: Reach,
-  rim: [RecordId],
-  record: RecordId,
-  best: Int,
-) {
-  require search.has_spread_from_start(ways, reach, rim), ways.has(record), best >= 0
-  require search.is_best_way_on(reach, record, best)
-  claim search.is_best_way_on(reach, ways[record].from, with_digit(best, ways[record].answer))
+pub proof fn step_back_is_best(search: Search, half: StartHalf, record: RecordId, best: Int) {
+  require search.has_spread_from_start(half.links, half.reach, half.rim),
+    half.links.has(record),
+    best >= 0
+  require search.is_best_route_on(half.reach, record, best)
+  claim search.is_best_route_on(
+    half.reach,
+    half.links[record].from,
+    with_digit(best, half.links[record].answer),
+  )
 }
 
 // The search may follow a chain to the goal just when it has the right number of differences.
@@ -368,14 +357,14 @@ proof fn routes_explain(search: Search, chain: [Link], from: RecordId) {
   if chain.size > 0 { routes_explain(search, chain[1..], chain[0].to) }
 }
 
-pub proof fn best_route_is_best_chain(search: Search, reach: Reach, chain: [Link]) {
+pub proof fn best_route_is_best_chain(search: Search, reach: StartReach, chain: [Link]) {
   spec (answers, groups, start, goal) = (search.answers, search.groups, search.start, search.goal)
 
   require follows_answers(groups, answers),
     is_supported(groups, answers),
     keeps_apart(groups, answers)
   require search.is_route(chain, start, goal), reach.depths.has(start)
-  require search.is_best_way_on(reach, start, weight(chain))
+  require search.is_best_route_on(reach, start, weight(chain))
 
   claim is_best_chain(answers, chain, start, goal)
 
