@@ -15,11 +15,10 @@ import ./src/answers {
 import ./src/joining
 import ./src/knowledge { Knowledge }
 import ./src/meaning {
-  Answers, Path, Scores, are_answers_in_order, are_apart, are_groups_in_order, are_joined,
+  Answers, Scores, are_answers_in_order, are_apart, are_groups_in_order, are_joined,
   are_questions_in_order, are_records_in_order, are_suspects_in_order, count_across, is_about,
   is_added, is_asked_before, is_best_chain, is_between, is_checked_before, is_group_of, is_open,
-  is_path, is_preview, is_put_off, is_suggested, is_suspect, is_whole_group, rule_out, stands_alone,
-  without,
+  is_preview, is_put_off, is_suggested, is_suspect, is_whole_group, rule_out, stands_alone, without,
 }
 import ./src/previews
 import ./src/questions { Questions }
@@ -87,15 +86,6 @@ export fn Survey.next_question(self) -> Question? {
     is_suggested(@scores(), question) and is_open(@standing(), question.first, question.second)
   }
 
-  claim every pair, score in @scores() {
-    if is_open(@standing(), pair.low, pair.high) {
-      result is some(question)
-        and (question.score >= score
-          or (is_put_off(@standing(), pair.low, pair.high)
-            and not is_put_off(@standing(), question.first, question.second)))
-    }
-  }
-
   // **Asked about doubted groups only when no other question is left.**
   claim if result is some(question) and is_put_off(@standing(), question.first, question.second) {
     every pair, _ in @scores() {
@@ -103,7 +93,8 @@ export fn Survey.next_question(self) -> Question? {
     }
   }
 
-  // Ties go by the records' ids.
+  // It's first in the whole order: put-off pairs go last, and otherwise higher scores go first, and
+  // then lower ids.
   claim every other: Question {
     if is_suggested(@scores(), other) and is_open(@standing(), other.first, other.second) {
       result is some(question)

@@ -14,7 +14,7 @@
 import ./answers { Link, RecordId }
 import ./book { Book }
 import ./groups { Groups }
-import ./joining { follows_answers, is_supported, keeps_apart }
+import ./joining { fits_answers }
 import ./meaning { are_apart, are_joined, is_best_chain, weight, with_digit }
 import ./searching {
   Depth, GoalWeights, Search, StartReach, Weight, is_met_before, is_tried_from_goal,
@@ -37,8 +37,7 @@ pub data StartHalf { links: Map<RecordId, Link>, rim: List<RecordId>, reach: Pro
 pub fn shortest(book: Book, groups: Groups, start: RecordId, goal: RecordId) -> List<Link> {
   spec search = Search { answers: book.answers, groups, start, goal }
 
-  proved require follows_answers(groups, book.answers), is_supported(groups, book.answers)
-  proved require keeps_apart(groups, book.answers)
+  proved require fits_answers(groups, book.answers)
   proved require are_joined(book.answers, start, goal) or are_apart(book.answers, start, goal)
 
   claim never panics
@@ -121,9 +120,7 @@ fn chain_through(
   search: ProofOnly<Search>,
 ) -> List<Link> {
   proved require search.start == start, search.goal == goal
-  proved require follows_answers(search.groups, search.answers),
-    is_supported(search.groups, search.answers)
-  proved require keeps_apart(search.groups, search.answers)
+  proved require fits_answers(search.groups, search.answers)
   proved require search.has_spread_from_start(start_half.links, start_half.reach, start_half.rim)
   proved require search.leads_to_goal(goal_half.links, goal_half.weights)
   proved require start_half.reach.depths.has(middle), goal_half.weights.has(middle)

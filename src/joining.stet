@@ -28,6 +28,16 @@ pub spec fn is_supported(groups: Groups, answers: Answers) -> Bool {
   }
 }
 
+// The groups are just those that the "same" answers make.
+pub spec fn fits_same_answers(groups: Groups, answers: Answers) -> Bool {
+  follows_answers(groups, answers) and is_supported(groups, answers)
+}
+
+// They fit the "different" answers too. This holds of every survey's groups.
+pub spec fn fits_answers(groups: Groups, answers: Answers) -> Bool {
+  fits_same_answers(groups, answers) and keeps_apart(groups, answers)
+}
+
 proof fn path_joins(answers: Answers, path: Path, a: RecordId, b: RecordId) {
   require is_path(answers, path.records, a, b)
   claim are_joined(answers, a, b)
@@ -79,32 +89,6 @@ pub proof fn joined_to_one(answers: Answers, a: RecordId, b: RecordId, third: Re
   }
 }
 
-proof fn path_stays_in_group(
-  groups: Groups,
-  answers: Answers,
-  path: [RecordId],
-  a: RecordId,
-  b: RecordId,
-  at: Int,
-) {
-  require follows_answers(groups, answers), is_path(answers, path, a, b), 0 <= at < path.size
-  claim groups.are_together(a, path[at])
-  decreases at
-
-  if at > 0 { path_stays_in_group(groups, answers, path, a, b, at - 1) }
-}
-
-pub proof fn joined_are_together(groups: Groups, answers: Answers, a: RecordId, b: RecordId) {
-  require follows_answers(groups, answers), are_joined(answers, a, b)
-  claim groups.are_together(a, b)
-
-  prove every path: Path {
-    if is_path(answers, path.records, a, b) { groups.are_together(a, b) }
-  } by {
-    path_stays_in_group(groups, answers, path.records, a, b, path.records.size - 1)
-  }
-}
-
 // No chain leads out of a set of records, if no "same" answer does.
 pub proof fn joined_stay_inside(
   answers: Answers,
@@ -124,6 +108,13 @@ pub proof fn joined_stay_inside(
   } by {
     prove every at in 0..path.records.size { is_inside(path.records[at]) == is_inside(a) }
   }
+}
+
+pub proof fn joined_are_together(groups: Groups, answers: Answers, a: RecordId, b: RecordId) {
+  require follows_answers(groups, answers), are_joined(answers, a, b)
+  claim groups.are_together(a, b)
+
+  joined_stay_inside(answers, record => groups.are_together(a, record), a, b)
 }
 
 // Two records stay joined if the "same" answers within their group all still stand.
@@ -147,7 +138,8 @@ pub proof fn stay_joined(
     prove every at in 1..path.records.size {
       was_said(after, path.records[at - 1], :same, path.records[at])
     } by {
-      path_stays_in_group(groups, before, path.records, a, b, at)
+      path_joins(before, Path { records: path.records[..at + 1] }, a, path.records[at])
+      joined_are_together(groups, before, a, path.records[at])
     }
   }
 }
@@ -211,7 +203,7 @@ pub proof fn merge_is_supported(
 
 // Groups that follow the answers, and are supported by them, are exactly what the answers join.
 pub proof fn groups_are_exact(groups: Groups, answers: Answers) {
-  require follows_answers(groups, answers), is_supported(groups, answers)
+  require fits_same_answers(groups, answers)
   claim every a: RecordId, b: RecordId { groups.are_together(a, b) == are_joined(answers, a, b) }
 
   prove every a: RecordId, b: RecordId {
@@ -222,9 +214,7 @@ pub proof fn groups_are_exact(groups: Groups, answers: Answers) {
 }
 
 pub proof fn adding_keeps_support(groups: Groups, before: Answers, answer: Answer, after: Answers) {
-  require follows_answers(groups, before),
-    is_supported(groups, before),
-    is_added(before, answer, after)
+  require fits_same_answers(groups, before), is_added(before, answer, after)
   claim is_supported(groups, after)
 
   prove every a: RecordId, b: RecordId {
@@ -243,9 +233,7 @@ pub proof fn removing_keeps_support(
   answer: Answer,
   after: Answers,
 ) {
-  require follows_answers(groups, before),
-    is_supported(groups, before),
-    is_added(after, answer, before)
+  require fits_same_answers(groups, before), is_added(after, answer, before)
   require every record: RecordId {
     left.leader(record)
       == if answer.reply is :same and groups.are_together(answer.first, record) {
@@ -300,9 +288,7 @@ pub proof fn removing_opens_little(
   answer: Answer,
   after: Answers,
 ) {
-  require follows_answers(groups, before),
-    is_supported(groups, before),
-    is_added(after, answer, before)
+  require fits_same_answers(groups, before), is_added(after, answer, before)
   claim every a: RecordId, b: RecordId {
     if is_open(after, a, b) and not is_open(before, a, b) { is_touched(groups, answer, a, b) }
   }
@@ -351,9 +337,7 @@ pub proof fn sides_are_within_groups(answers: Answers) {
 
 // No standing answer contradicts the others.
 pub proof fn none_is_ruled_out(groups: Groups, answers: Answers, id: AnswerId) {
-  require follows_answers(groups, answers),
-    is_supported(groups, answers),
-    keeps_apart(groups, answers)
+  require fits_answers(groups, answers)
   claim if answers.get(id) is some(answer) { not rule_out(without(answers, id), answer) }
 
   groups_are_exact(groups, answers)

@@ -6,7 +6,7 @@ import ./chains
 import ./filing { Filing, Heading, are_filed, belongs_under, file, heading_for, unfile }
 import ./groups { Groups }
 import ./index { Index }
-import ./joining { follows_answers, is_supported, keeps_apart }
+import ./joining { fits_answers, is_supported }
 import ./meaning {
   Answers, are_answers_in_order, are_apart, are_groups_in_order, are_joined, is_added,
   is_best_chain, is_between, is_open, is_put_off, is_whole_group, rule_out,
@@ -17,9 +17,7 @@ pub type Knowledge {
   pub readonly groups: Groups,
   pub readonly filed: Filing,
 }
-  claim follows_answers(@groups, @book.answers)
-  claim is_supported(@groups, @book.answers)
-  claim keeps_apart(@groups, @book.answers)
+  claim fits_answers(@groups, @book.answers)
   claim are_filed(@filed, @book, @groups)
 
 pub fn Knowledge.new() -> Knowledge {

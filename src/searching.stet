@@ -4,7 +4,7 @@
 import ./answers { Link, RecordId }
 import ./chains { GoalHalf, StartHalf, can_follow }
 import ./groups { Groups }
-import ./joining { follows_answers, is_supported, keeps_apart }
+import ./joining { fits_answers, fits_same_answers, follows_answers, keeps_apart }
 import ./meaning {
   Answers, Chain, are_apart, are_joined, explains, is_best_chain, is_chain, is_evidence,
   is_lightest, is_shortest, weight, with_digit,
@@ -210,7 +210,7 @@ pub spec fn Search.is_best_route_on(self, reach: StartReach, record: RecordId, b
 proof fn a_link_leads_in(search: Search, is_inside: fn(RecordId) -> Bool) {
   spec (answers, groups, start, goal) = (search.answers, search.groups, search.start, search.goal)
 
-  require follows_answers(groups, answers), is_supported(groups, answers)
+  require fits_same_answers(groups, answers)
   require every id, answer in answers { answer.id == id }
   require are_joined(answers, start, goal) or are_apart(answers, start, goal)
   require is_inside(goal)
@@ -251,7 +251,7 @@ proof fn a_link_leads_in(search: Search, is_inside: fn(RecordId) -> Bool) {
 pub proof fn halves_go_on(search: Search, start_half: StartHalf, goal_half: GoalHalf) {
   spec (answers, groups, start, goal) = (search.answers, search.groups, search.start, search.goal)
 
-  require follows_answers(groups, answers), is_supported(groups, answers)
+  require fits_same_answers(groups, answers)
   require every id, answer in answers { answer.id == id }
   require are_joined(answers, start, goal) or are_apart(answers, start, goal)
   require search.has_spread_from_start(start_half.links, start_half.reach, start_half.rim)
@@ -360,9 +360,7 @@ proof fn routes_explain(search: Search, chain: [Link], from: RecordId) {
 pub proof fn best_route_is_best_chain(search: Search, reach: StartReach, chain: [Link]) {
   spec (answers, groups, start, goal) = (search.answers, search.groups, search.start, search.goal)
 
-  require follows_answers(groups, answers),
-    is_supported(groups, answers),
-    keeps_apart(groups, answers)
+  require fits_answers(groups, answers)
   require search.is_route(chain, start, goal), reach.depths.has(start)
   require search.is_best_route_on(reach, start, weight(chain))
 

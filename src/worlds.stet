@@ -32,34 +32,8 @@ pub proof fn inferences_are_true(survey: Survey, world: World, a: RecordId, b: R
   prove every x: RecordId, y: RecordId {
     if are_joined(survey.standing(), x, y) { world.is_one_place(x, y) }
   } by {
-    joined_are_one_place(world, survey.standing(), x, y)
+    joining.joined_stay_inside(survey.standing(), record => world.is_one_place(x, record), x, y)
   }
-}
-
-proof fn joined_are_one_place(world: World, answers: Answers, a: RecordId, b: RecordId) {
-  require world.fits(answers), are_joined(answers, a, b)
-  claim world.is_one_place(a, b)
-
-  prove every path: Path {
-    if is_path(answers, path.records, a, b) { world.is_one_place(a, b) }
-  } by {
-    path_stays_in_place(world, answers, path.records, a, b, path.records.size - 1)
-  }
-}
-
-proof fn path_stays_in_place(
-  world: World,
-  answers: Answers,
-  path: [RecordId],
-  a: RecordId,
-  b: RecordId,
-  at: Int,
-) {
-  require world.fits(answers), is_path(answers, path, a, b), 0 <= at < path.size
-  claim world.is_one_place(a, path[at])
-  decreases at
-
-  if at > 0 { path_stays_in_place(world, answers, path, a, b, at - 1) }
 }
 
 // Nothing more could be inferred, since an unknown pair could really be one place or two.
