@@ -48,19 +48,21 @@ export fn Survey.new() -> Survey {
 // Adds pairs that may be worth asking about. A pair that was suggested before, in either order,
 // takes the new score. Scores only decide the order of the questions.
 export fn Survey.suggest(edit self, questions: [Question]) {
+  spec earlier = old @questions.suggestions.scores
+
   claim never panics
 
   // **Only answers merge.**
   claim identical(@knowledge, old @knowledge)
 
   claim every pair: Pair {
-    @scores().get(pair) == latest_score((old self).scores(), questions, pair)
+    @scores().get(pair) == latest_score(earlier, questions, pair)
   }
 
   for at, question in questions {
     invariant @questions.has_every_open(@knowledge.book.answers)
     invariant every pair: Pair {
-      @scores().get(pair) == latest_score((old self).scores(), questions[..at], pair)
+      @questions.suggestions.scores.get(pair) == latest_score(earlier, questions[..at], pair)
     }
 
     @questions.add(question)
@@ -416,5 +418,9 @@ export fn Survey.different_from(self, record: RecordId) -> List<List<RecordId>> 
   }
 
   proof joining.groups_are_exact(@knowledge.groups, @standing())
+  prove every other: RecordId {
+    if are_apart(@standing(), record, other) { not @knowledge.groups.are_together(record, other) }
+  }
+
   @knowledge.different_from(record)
 }

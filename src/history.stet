@@ -95,6 +95,12 @@ pub proof fn previews_ignore_history(one: Survey, other: Survey, id: AnswerId) {
     record_has_one_group(these, those, left.second, right.second, answer.second)
   }
 
+  prove is_preview(one.standing(), one.scores(), answer, this)
+  prove is_preview(other.standing(), other.scores(), answer, that)
+  prove every question: Question {
+    is_suggested(one.scores(), question) == is_suggested(other.scores(), question)
+  }
+
   prove every question: Question { this.reopened.has(question) == that.reopened.has(question) }
   questions_have_one_order(these, those, this.reopened, that.reopened)
 }
@@ -126,9 +132,12 @@ proof fn weigh_the_same(one: Survey, other: Survey, likely: Int, answer: Answer,
     without(one.standing(), answer.id),
     without(other.standing(), answer.id),
   )
-  permutation_of_equal_maps(one.scores(), other.scores())
-  prove count_across(one.standing(), one.scores(), likely, answer, is_alike)
-    == count_across(one.standing(), other.scores(), likely, answer, is_alike)
+  (these, those) = (one.questions.suggestions.scores, other.questions.suggestions.scores)
+  permutation_of_equal_maps(these, those)
+  prove count_across(one.standing(), these, likely, answer, is_alike)
+    == count_across(one.standing(), those, likely, answer, is_alike)
+  prove count_across(one.standing(), those, likely, answer, is_alike)
+    == count_across(other.standing(), those, likely, answer, is_alike)
 }
 
 proof fn record_has_one_group(

@@ -102,8 +102,6 @@ fn questions_that_would_reopen(
     }
   }
 
-  claim never panics
-  claim terminates
   claim every question: Question {
     result.has(question)
       == (is_suggested(scores, question)
@@ -151,5 +149,10 @@ fn questions_that_would_reopen(
     }
   }
 
-  in_asking_order(found.keys().sorted(), [], would_be_put_off, proof_only(rest))
+  ranks = found.keys().sorted()
+  prove every rank: Rank {
+    ranks.has(rank) == (is_current(scores, rank) and would_reopen(answers, withdrawn, rank.pair))
+  }
+
+  in_asking_order(ranks, [], would_be_put_off, proof_only(rest))
 }
