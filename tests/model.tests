@@ -6,7 +6,7 @@ import ../src/answers {
   Answer, AnswerId, Link, NoSuchAnswer, Preview, Question, RecordId, Relation, Reply, Sides,
   Suspect,
 }
-import ./helpers { question, record, records, said }
+import ./helpers { question, record, said }
 
 const record_count = 6
 

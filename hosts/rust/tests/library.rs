@@ -1,13 +1,12 @@
 //! Calls the built library as a survey's program would.
 
+mod helpers;
+
+use helpers::{every_pair, said};
 use std::{sync::Mutex, thread};
 use stet_sameplace::{
     stet, Answer, AnswerId, ChangeRefusal, Question, RecordId, Refusal, Reply, Survey,
 };
-
-fn said(id: u64, first: u64, reply: Reply, second: u64) -> Answer {
-    Answer { id: AnswerId(id), first: RecordId(first), second: RecordId(second), reply }
-}
 
 fn survey_of(answers: &[Answer]) -> Survey {
     let mut survey = Survey::new().unwrap();
@@ -40,9 +39,7 @@ fn a_change_of_a_missing_answer_names_its_id() {
 
 /// Pairs of records 0 to 11, with scores that have little to do with the truth.
 fn all_pairs() -> Vec<Question> {
-    let pair =
-        |a, b| Question { first: RecordId(a), second: RecordId(b), score: (a * b % 7) as i64 };
-    (0..12).flat_map(|b| (0..b).map(move |a| pair(a, b))).collect()
+    every_pair(12, |a, b| (a * b % 7) as i64)
 }
 
 #[test]

@@ -1,5 +1,8 @@
 //! Runs the caller as a researcher would.
 
+mod helpers;
+
+use helpers::Random;
 use std::collections::BTreeSet;
 use std::io::Write;
 use std::process::{Command, Stdio};
@@ -197,16 +200,11 @@ fn half_of_an_accented_letter_loses_no_answers() {
     assert!(printed.contains("\n  #2 Ballybeg (1838 map), #3 Ballibegg (1659 census)\n"));
 }
 
-fn draw_below(state: &mut u64, limit: usize) -> usize {
-    *state = state.wrapping_mul(6364136223846793005).wrapping_add(1442695040888963407);
-    (*state >> 33) as usize % limit
-}
-
 /// Draws a well-formed command, about so few records that they often contradict each other.
-fn draw_command(state: &mut u64) -> String {
-    let reply = ["s", "d", "u"][draw_below(state, 3)];
-    let [a, b, number] = [4, 4, 12].map(|limit| 1 + draw_below(state, limit));
-    match draw_below(state, 8) {
+fn draw_command(random: &mut Random) -> String {
+    let reply = ["s", "d", "u"][random.below(3)];
+    let [a, b, number] = [4, 4, 12].map(|limit| 1 + random.below(limit));
+    match random.below(8) {
         0 => format!("check {}\n", number * 10),
         1 => format!("preview {number}\n"),
         2 => format!("withdraw {number}\n"),
@@ -219,8 +217,8 @@ fn draw_command(state: &mut u64) -> String {
 fn every_hint_first_offers_a_way_that_keeps_an_answers_number() {
     let mut hints = BTreeSet::new();
     for seed in 0..50 {
-        let mut state = seed;
-        let replies = replies_to(&(0..60).map(|_| draw_command(&mut state)).collect::<String>());
+        let mut random = Random::new(seed);
+        let replies = replies_to(&(0..60).map(|_| draw_command(&mut random)).collect::<String>());
 
         // A hint is whatever heads a list of answers. Only `why` has another heading for one.
         for lines in replies.windows(2) {
@@ -238,17 +236,16 @@ fn every_hint_first_offers_a_way_that_keeps_an_answers_number() {
 }
 
 /// Draws a line of commands' words, numbers and any bytes at all.
-fn draw_line(state: &mut u64) -> Vec<u8> {
+fn draw_line(random: &mut Random) -> Vec<u8> {
     let words = "s d u same why check preview change withdraw groups \
                  0 1 2 9 10 #3 -1 18446744073709551616 Mór";
     let words: Vec<&str> = words.split(' ').collect();
-    let mut below = |limit| draw_below(state, limit);
 
     let mut line = Vec::new();
-    for _ in 0..below(5) {
-        match below(4) {
-            0 => line.push(below(256) as u8),
-            _ => line.extend(format!("{} ", words[below(words.len())]).bytes()),
+    for _ in 0..random.below(5) {
+        match random.below(4) {
+            0 => line.push(random.below(256) as u8),
+            _ => line.extend(format!("{} ", words[random.below(words.len())]).bytes()),
         }
     }
     line.push(b'\n');
@@ -258,8 +255,8 @@ fn draw_line(state: &mut u64) -> Vec<u8> {
 #[test]
 fn only_quit_ends_a_session_early() {
     for seed in 0..100 {
-        let mut state = seed;
-        let typed: Vec<u8> = (0..100).flat_map(|_| draw_line(&mut state)).collect();
+        let mut random = Random::new(seed);
+        let typed: Vec<u8> = (0..100).flat_map(|_| draw_line(&mut random)).collect();
         let printed = run(&typed);
 
         // There's a prompt at the start and one after each line, and then the groups.
@@ -283,10 +280,10 @@ fn a_word_that_is_no_number_gets_a_reply_that_says_what_is_wrong() {
         "s 1 _",
     ];
     let pieces = ["x", "ó", ".", ",", "--", "99999999999999999999"];
-    let mut state = 0;
+    let mut random = Random::new(0);
     for command in commands.repeat(20) {
-        let piece = pieces[draw_below(&mut state, pieces.len())];
-        let [before, after] = [(); 2].map(|_| ["", "1", "-7"][draw_below(&mut state, 3)]);
+        let piece = pieces[random.below(pieces.len())];
+        let [before, after] = [(); 2].map(|_| ["", "1", "-7"][random.below(3)]);
         let word = format!("{before}{piece}{after}");
 
         // It says what the command needs, with an example, or names the record that's missing.

@@ -1,5 +1,8 @@
 //! Runs surveys of a national size, and of awkward shapes. Use --nocapture to see the times.
 
+mod helpers;
+
+use helpers::{every_pair, pair, said, Random};
 use std::time::Instant;
 use stet_sameplace::{Answer, AnswerId, Question, RecordId, Relation, Reply, Sides, Survey};
 
@@ -8,11 +11,6 @@ fn timed<T>(what: &str, work: impl FnOnce() -> T) -> T {
     let result = work();
     println!("{what}: {:.1?}", start.elapsed());
     result
-}
-
-fn say(survey: &mut Survey, id: u64, first: u64, reply: Reply, second: u64) {
-    let (first, second) = (RecordId(first), RecordId(second));
-    survey.answer(&Answer { id: AnswerId(id), first, second, reply }).unwrap();
 }
 
 const RECORDS_PER_PLACE: u64 = 5;
@@ -24,13 +22,12 @@ fn is_one_place(a: u64, b: u64) -> bool {
 
 /// Suggests every pair in each district. The scores of true and false pairs overlap by half.
 fn noisy_pairs(records: u64) -> Vec<Question> {
-    let mut state = 1u64;
+    let mut random = Random::new(1);
     let mut pairs = Vec::new();
     for b in 0..records {
         for a in b - b % RECORDS_PER_DISTRICT..b {
-            state = state.wrapping_mul(6364136223846793005).wrapping_add(1442695040888963407);
-            let score = (state >> 33) as i64 % 600 + if is_one_place(a, b) { 300 } else { 0 };
-            pairs.push(Question { first: RecordId(a), second: RecordId(b), score });
+            let score = random.below(600) as i64 + if is_one_place(a, b) { 300 } else { 0 };
+            pairs.push(pair(a, b, score));
         }
     }
     pairs
@@ -50,7 +47,7 @@ fn a_national_survey_is_grouped_with_few_questions() {
             assert_eq!(survey.relation(first, second).unwrap(), Relation::Unknown);
             let same = is_one_place(first.0, second.0);
             let reply = if same { Reply::Same } else { Reply::Different };
-            say(&mut survey, asked, first.0, reply, second.0);
+            survey.answer(&said(asked, first.0, reply, second.0)).unwrap();
             asked += 1;
         }
     });
@@ -96,7 +93,7 @@ fn records_that_nobody_can_place_hold_up_no_useful_question() {
                 assert_eq!(reply, Reply::Unsure);
                 put_off += 1;
             }
-            say(&mut survey, asked, first.0, reply, second.0);
+            survey.answer(&said(asked, first.0, reply, second.0)).unwrap();
             asked += 1;
         }
     });
@@ -117,7 +114,7 @@ fn ask_all(survey: &mut Survey, first_id: u64, mut slips: impl FnMut() -> bool) 
     while let Some(Question { first, second, .. }) = survey.next_question().unwrap() {
         let same = is_one_place(first.0, second.0) != slips();
         let reply = if same { Reply::Same } else { Reply::Different };
-        say(survey, first_id + asked, first.0, reply, second.0);
+        survey.answer(&said(first_id + asked, first.0, reply, second.0)).unwrap();
         asked += 1;
     }
     asked
@@ -138,11 +135,8 @@ fn a_round_of_checking_mends_most_places_in_a_national_survey() {
     let records = 300_000;
     let mut survey = Survey::new().unwrap();
     survey.suggest(&noisy_pairs(records)).unwrap();
-    let mut state = 2u64;
-    let asked = ask_all(&mut survey, 0, || {
-        state = state.wrapping_mul(6364136223846793005).wrapping_add(1442695040888963407);
-        (state >> 33) % 50 == 0
-    });
+    let mut random = Random::new(2);
+    let asked = ask_all(&mut survey, 0, || random.below(50) == 0);
     let slips = survey.answers().unwrap().into_iter().filter(is_slip).count();
     let wrong_before = count_wrong_places(&survey, records);
 
@@ -206,11 +200,10 @@ fn changing_every_answer_of_a_national_survey_and_back_leaves_no_trace() {
 #[test]
 fn a_large_group_with_every_pair_suggested_is_checked() {
     let size = 1_000;
-    let pair = |a, b| Question { first: RecordId(a), second: RecordId(b), score: 10 };
-    let pairs: Vec<Question> = (0..size).flat_map(|b| (0..b).map(move |a| pair(a, b))).collect();
+    let pairs = every_pair(size, |_, _| 10);
     let mut survey = Survey::new().unwrap();
     survey.suggest(&pairs).unwrap();
-    (1..size).for_each(|n| say(&mut survey, n, n - 1, Reply::Same, n));
+    (1..size).for_each(|n| survey.answer(&said(n, n - 1, Reply::Same, n)).unwrap());
 
     // The group is one chain, so answer n has n records on its first side.
     let suspects = timed("check a group of 1,000", || survey.suspects(60).unwrap());
@@ -237,7 +230,7 @@ fn a_large_group_with_every_pair_suggested_is_checked() {
 
     // With every pair answered too, no answer stands alone.
     for (id, pair) in (size..).zip(&pairs) {
-        say(&mut survey, id, pair.first.0, Reply::Same, pair.second.0);
+        survey.answer(&said(id, pair.first.0, Reply::Same, pair.second.0)).unwrap();
     }
     assert!(timed("check it with every pair answered", || survey.suspects(60).unwrap()).is_empty());
 }
@@ -245,16 +238,15 @@ fn a_large_group_with_every_pair_suggested_is_checked() {
 #[test]
 fn one_doubt_puts_off_every_pair_across_two_large_groups() {
     let size = 500;
-    let pair = |a, b, score| Question { first: RecordId(a), second: RecordId(b), score };
     let mut survey = Survey::new().unwrap();
-    (2..2 * size).for_each(|n| say(&mut survey, n, n - 2, Reply::Same, n));
+    (2..2 * size).for_each(|n| survey.answer(&said(n, n - 2, Reply::Same, n)).unwrap());
     let mut pairs: Vec<Question> =
         (0..size * size).map(|n| pair(n / size * 2, n % size * 2 + 1, 90)).collect();
     let other = pair(2 * size, 2 * size + 1, 10);
     pairs.push(other);
     survey.suggest(&pairs).unwrap();
 
-    timed("put off two large groups", || say(&mut survey, 0, 0, Reply::Unsure, 1));
+    timed("put off two large groups", || survey.answer(&said(0, 0, Reply::Unsure, 1)).unwrap());
     let open = timed("list them", || survey.open_questions().unwrap());
     assert_eq!(open.len(), pairs.len() - 1);
     assert_eq!(open[..2], [other, pair(0, 3, 90)]);
@@ -268,14 +260,14 @@ fn one_long_chain_is_explained_and_split() {
     let last = 100_000;
     let mut survey = Survey::new().unwrap();
     timed("join a long chain", || {
-        (0..last).for_each(|n| say(&mut survey, n, n, Reply::Same, n + 1))
+        (0..last).for_each(|n| survey.answer(&said(n, n, Reply::Same, n + 1)).unwrap())
     });
 
     let chain = timed("explain it", || survey.explain(RecordId(0), RecordId(last)).unwrap());
     assert!(chain.unwrap().iter().map(|link| link.answer.0).eq(0..last));
 
     // The one pair is across every link.
-    survey.suggest(&[Question { first: RecordId(0), second: RecordId(last), score: 10 }]).unwrap();
+    survey.suggest(&[pair(0, last, 10)]).unwrap();
     let suspects = timed("check it", || survey.suspects(60).unwrap());
     assert!(suspects.iter().map(|suspect| suspect.answer.id.0).eq(0..last));
 
@@ -293,10 +285,10 @@ fn a_record_with_many_differences_is_merged_often() {
     let mut survey = Survey::new().unwrap();
     timed("a hub", || {
         for n in 1..=count {
-            say(&mut survey, n, 0, Reply::Different, n);
+            survey.answer(&said(n, 0, Reply::Different, n)).unwrap();
         }
         for n in count + 1..=2 * count {
-            say(&mut survey, n, 0, Reply::Same, n);
+            survey.answer(&said(n, 0, Reply::Same, n)).unwrap();
         }
     });
     assert_eq!(survey.different_from(RecordId(2 * count)).unwrap().len() as u64, count);

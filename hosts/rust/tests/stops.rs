@@ -1,13 +1,12 @@
 //! Stops calls by a limit on their memory, to show what the README says becomes of the survey.
 
+mod helpers;
+
+use helpers::{pair, said};
 use stet_sameplace::stet::{self, ErrorKind, Limits};
-use stet_sameplace::{Answer, AnswerId, ChangeRefusal, Question, RecordId, Refusal, Reply, Survey};
+use stet_sameplace::{AnswerId, ChangeRefusal, Question, RecordId, Refusal, Reply, Survey};
 
 const LAST: u64 = 10_000;
-
-fn said(id: u64, first: u64, reply: Reply, second: u64) -> Answer {
-    Answer { id: AnswerId(id), first: RecordId(first), second: RecordId(second), reply }
-}
 
 fn long_chain() -> Survey {
     let mut survey = Survey::new().unwrap();
@@ -66,8 +65,7 @@ fn a_read_that_is_stopped_leaves_the_survey_open() {
 #[test]
 fn an_edit_that_is_stopped_closes_the_survey() {
     // The pairs fit in the limit, so the call begins. What it keeps about them doesn't.
-    let pair = |n| Question { first: RecordId(n), second: RecordId(n + 1), score: 0 };
-    let pairs: Vec<Question> = (0..100_000).map(pair).collect();
+    let pairs: Vec<Question> = (0..100_000).map(|n| pair(n, n + 1, 0)).collect();
     let mut survey = Survey::new().unwrap();
     let error = Limits::new().memory(4_000_000).run(|| survey.suggest(&pairs)).unwrap_err();
     assert_eq!((error.kind, error.handles_closed), (ErrorKind::TooLarge, true));

@@ -1,20 +1,21 @@
-//! Times edits with an answer's records in each order. Use --nocapture to see the times.
+//! Times edits with an answer's two records swapped. Use --nocapture to see the times.
 
+mod helpers;
+
+use helpers::{every_pair, said};
 use std::time::{Duration, Instant};
-use stet_sameplace::{Answer, AnswerId, Question, RecordId, Reply, Survey};
+use stet_sameplace::{Answer, RecordId, Reply, Survey};
 
 const SIZE: u64 = 1_000;
 
 /// Returns answer n, with record 0 first and then with record n first.
 fn both_ways(n: u64, reply: Reply) -> [Answer; 2] {
-    let said = |a, b| Answer { id: AnswerId(n), first: RecordId(a), second: RecordId(b), reply };
-    [said(0, n), said(n, 0)]
+    [said(n, 0, reply, n), said(n, n, reply, 0)]
 }
 
 /// Uses `make_same` to turn each answer about record 0 into "same", in a survey for each order.
 fn join_both_ways(reply: Reply, make_same: impl Fn(&mut Survey, Answer)) {
-    let pair = |a, b| Question { first: RecordId(a), second: RecordId(b), score: 50 };
-    let pairs: Vec<Question> = (0..SIZE).flat_map(|b| (0..b).map(move |a| pair(a, b))).collect();
+    let pairs = every_pair(SIZE, |_, _| 50);
     let mut surveys = [0, 1].map(|order| {
         let mut survey = Survey::new().unwrap();
         survey.suggest(&pairs).unwrap();
