@@ -34,7 +34,8 @@ pub fn TouchedPairs.new(
   }
 
   if withdrawn.reply is :same {
-    TouchedPairs { listed: [], unlisted: Deque.of(groups.unsorted_members(withdrawn.first)) }
+    // With the members in order, pairs whose scores are tied are quicker to queue.
+    TouchedPairs { listed: [], unlisted: Deque.of(groups.members(withdrawn.first)) }
   } else {
     across = suggestions.pairs_across(groups, withdrawn.first, withdrawn.second)
     TouchedPairs { listed: across, unlisted: Deque() }
