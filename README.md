@@ -1,30 +1,55 @@
 # sameplace
 
-A library, called from Rust, that works out which historical name records mean one place. Your
-program keeps the records and scores the pairs that look alike. The library chooses which pair to
-ask a researcher about, infers what it can from the answers, and shows the chain of answers behind
-each inference. It points out the answers that may be slips, and an answer can be changed or
-withdrawn.
+This library works out which historical name records mean one place. It's for a survey that holds many
+spellings, such as An Baile Beag, Ballybeg and Ballibegg, and has a researcher who can judge them two at
+a time. It's written in Stet, and you call it from Rust.
+
+Your program keeps the records and scores the pairs that look alike. The library chooses which pair to
+ask the researcher about, infers what it can from the answers, and shows the chain of answers behind
+each inference. It points out the answers that may be slips, and lets you change or withdraw any answer.
+
+**The library saves nothing,** so read [Store and recover a survey](#store-and-recover-a-survey) before
+you use it for real work. [What's proved](#whats-proved) and [What's only tested](#whats-only-tested)
+say how far you can rely on it.
 
 ## Try it
+
+You need `stet` and `cargo`. Run these in the project's top folder:
 
 ```sh
 stet release sameplace.stet --lib rust -o dist/rust
 cargo run --manifest-path hosts/rust/Cargo.toml
 ```
 
-That builds the crate, and runs a small caller that asks you about nine made-up records.
-[hosts/rust/tests/session.txt](hosts/rust/tests/session.txt) shows what it prints in a session.
-Beside it, [put_off.txt](hosts/rust/tests/put_off.txt) shows one with "unsure" answers,
-[checking.txt](hosts/rust/tests/checking.txt) one that uses `check SCORE` and `preview N`, and
-[changing.txt](hosts/rust/tests/changing.txt) one that uses `change N REPLY`.
+The first proves the library and builds its crate, which takes a few minutes the first time. The second
+runs a small caller that asks you about nine made-up records. Type `s` for same, `d` for different or
+`u` for unsure, and `quit` to see the groups and stop.
 
-## Use it
+These files show what it prints in four sessions:
 
-Add `stet_sameplace = { path = "dist/rust" }` to your dependencies. The ids of records and answers
-are your own, such as database keys. Any id is a record, in a group of its own until an answer says
-otherwise. The library can't tell a mistyped id from a real one, so check that yourself. Only
-suggested pairs are asked, so other pairs may still be unknown when no question is left.
+- In [session.txt](hosts/rust/tests/session.txt), a mistake is traced and withdrawn.
+- In [put_off.txt](hosts/rust/tests/put_off.txt), some answers are "unsure".
+- In [checking.txt](hosts/rust/tests/checking.txt), the researcher uses `check SCORE` and `preview N`.
+- In [changing.txt](hosts/rust/tests/changing.txt), the researcher uses `change N REPLY`.
+
+## The words that this page uses
+
+- A **record** is one name from one source. The library only knows its id.
+- You **suggest** a pair of records with a **score**, which is higher if they're likelier to be one place.
+- An **answer** has an id, two records and a **reply**, which is "same", "different" or "unsure".
+- An answer **stands**, with its latest reply, from when it's accepted until it's withdrawn.
+- A **group** is all the records that standing "same" answers join, directly or through other records.
+- Two records are **known to differ** if a standing "different" answer links their groups.
+- A pair is **settled** if its records are in one group or are known to differ. Otherwise it's **unknown**.
+- A **chain** is a series of answers that leads from one record to another, and settles the two.
+- A suggested pair is **open** if it isn't settled and has no standing "unsure" answer of its own.
+- An open pair is **put off** while a standing "unsure" answer has one record in each of its two groups.
+
+## Use it from Rust
+
+Add `stet_sameplace = { path = "dist/rust" }` to your dependencies, with the path from your Cargo.toml to
+the crate that you built. This program groups three records with two questions, and then corrects a
+wrong answer.
 
 ```rust
 use stet_sameplace::{stet, Answer, AnswerId, Question, RecordId, Refusal, Relation, Reply, Survey};
@@ -63,6 +88,12 @@ fn main() -> Result<(), Box<dyn std::error::Error>> {
 }
 ```
 
+The ids of records and answers are your own, such as database keys. Any id is a record, in a group of its
+own until an answer says otherwise. The library can't tell a mistyped id from a real one, so check that
+yourself.
+
+### The calls
+
 | Call | What it does |
 |-|-|
 | `suggest(pairs)` | Adds scored pairs to ask about, or scores them again |
@@ -81,11 +112,23 @@ fn main() -> Result<(), Box<dyn std::error::Error>> {
 | `doubts_between(a, b)` | Those of them that have one record in a's group and the other in b's |
 | `answers()` | The answers that stand |
 
-An open pair is **put off** while a standing "unsure" answer has one record in each of its two groups.
-It's still asked, since another spelling may settle it, but only when no other question is left. So
-if `doubts_between` isn't empty for the next question, only put-off questions remain, and the
+### The order of the questions
+
+The likeliest pairs are asked first, since groups that grow early let one answer settle many pairs. Only
+suggested pairs are asked, so other pairs may still be unknown when no question is left.
+
+Apart from putting off, only the score and the ids decide the order, so good scores are your job.
+Spelling is a poor score where many places share a name: with 20 places of one name, it took 820
+questions where 250 would do. Use whatever else you know, such as the parish.
+
+### When the researcher is unsure
+
+A put-off pair is still asked, since another spelling may settle it, but only when no other question is
+left. So if `doubts_between` isn't empty for the next question, only put-off questions remain, and the
 researcher can stop. The very pair that someone was unsure of isn't asked again until that answer is
 changed or withdrawn.
+
+### When an answer or a change is refused
 
 An answer that contradicts earlier ones is refused, and nothing is inferred from it. To leave a
 dispute open, keep the refused answer yourself.
@@ -96,17 +139,24 @@ stands. So to reverse a slip that was given twice, change one of the two to "uns
 refused, and then give each its right reply. Both keep their ids. A missing id gives
 `ChangeRefusal::NoSuchAnswer`.
 
-The library saves nothing. To carry on later, store `answers()` and the latest score of each pair,
-and give them to a new survey in any order. Or store each answer once it's accepted, and **delete it
-when it's withdrawn.** Otherwise the new survey would take the withdrawn answer, and might refuse its
-correction. For the same reason, **overwrite the stored reply when a change succeeds,** under the same
-id, and leave it alone when a change is refused. Don't store the change as a second answer, since a
-new survey refuses an id that's in use. The survey forgets the old reply, so if your notes need it,
-keep what `change` returns apart from the stored answers.
+## Store and recover a survey
+
+To carry on later, store `answers()` and the latest score of each pair, and give them to a new survey in
+any order. It's safer to keep your stored answers up to date as you go:
+
+- Store each answer once it's accepted.
+- **Delete it when it's withdrawn.** Otherwise the new survey would take the withdrawn answer, and might
+  refuse its correction.
+- **Overwrite its reply when a change succeeds,** under the same id, and leave it alone when a change is
+  refused. Don't store the change as a second answer, since a new survey refuses an id that's in use.
+  The survey forgets the old reply, so if your notes need it, keep what `change` returns apart from the
+  stored answers.
+
+### If memory runs out
 
 **Store as you go, since running out of memory can close a survey and lose all that it held.** The
-system's own memory limit can do that even if you set no `Limits`. It can happen in `suggest`, `answer`,
-`change` or `withdraw`, and even in an edit that would have been refused.
+system's own memory limit can do that even if you set none with the crate's `stet::Limits`. It can
+happen in `suggest`, `answer`, `change` or `withdraw`, and even in an edit that would have been refused.
 
 - **To tell,** look at `handles_closed` in the call's `stet::CallError`. `suggest` returns that itself,
   and the other three return it in `stet::Error::Call`. Its kind is `TooLarge`, and its message names
@@ -116,25 +166,6 @@ system's own memory limit can do that even if you set no `Limits`. It can happen
   again.
 
 If the system ends your whole program instead, recover in the same way when it next starts.
-
-The likeliest pairs are asked first, since groups that grow early let one answer settle many pairs.
-In a simulated survey of 300,000 records and 1.35 million noisily scored pairs, that took 277,088
-questions, where the fewest possible is 270,000. Random scores took 408,847. When 5% of the records
-always got "unsure", it took 397,902, and every useful answer came before the last 95,889, which were
-put off.
-
-Apart from putting off, only the score and the ids decide the order, so good scores are your job.
-Spelling is a poor score where many places share a name: with 20 places of one name, it took 820
-questions where 250 would do. Use whatever else you know, such as the parish.
-
-Loading those pairs and taking all of the answers took about 3 seconds, and the whole test about
-550 MB. With the unsure records, it took about 4 seconds. A withdrawal or a chain only looks at the
-groups involved, with their answers and pairs. Withdrawing from a chain of 100,000 records took
-50 ms, and from a group of 1,000 with every pair suggested, about 35 ms. Those were "same" answers.
-Withdrawing an "unsure" or a "different" answer only goes through the one of its two groups that has
-fewer records and pairs, whichever you named first. A change is a withdrawal and an answer, and takes
-about as long as the two, even if it's refused. A chain is sought from both of its ends, so the order
-of the records hardly matters to a refusal either.
 
 ## Check for slips
 
@@ -201,11 +232,35 @@ Suspects are a report, and never become questions. It has limits:
   suggested.
 - **A slip is missed if other answers back it,** as a repeat of it or a ring of "same" answers does.
 
+## How it does on a large survey
+
+### The questions that it asks
+
+A simulated survey of 300,000 records and 1.35 million noisily scored pairs took 277,088 questions, where
+the fewest possible is 270,000. With random scores it took 408,847. When 5% of the records always got
+"unsure", it took 397,902, and every useful answer came before the last 95,889, which were put off.
+
+### The slips that it finds
+
 In the simulated survey of 300,000 records, with 2% wrong answers, 6,109 of 60,000 places came out
 wrong. Its scores are poor, so `suspects` listed 31,877 of the 281,589 answers, which held 3,622 of
 the 5,642 slips. Withdrawing those slips and answering 3,893 more questions left 1,910 places wrong.
 
-`suspects` reads the whole survey, which took under a second there. A group of n records with m pairs
+### Time and memory
+
+Loading that survey's pairs and taking all of the answers took about 3 seconds, or about 4 with the unsure
+records. The whole test used about 550 MB.
+
+A withdrawal or a chain only looks at the groups involved, with their answers and pairs. Withdrawing a
+"same" answer from a chain of 100,000 records took 50 ms. In a group of 1,000 with every pair suggested,
+it took about 35 ms to split off one record, and 0.2 seconds to split the group in half. Withdrawing an
+"unsure" or a "different" answer only goes through the one of its two groups that has fewer records and
+pairs, whichever you named first.
+
+A change is a withdrawal and an answer, and takes about as long as the two, even if it's refused. A chain
+is sought from both of its ends, so the order of the records hardly matters to a refusal either.
+
+`suspects` reads the whole survey, which took under a second. A group of n records with m pairs
 and answers takes time in proportion to m log n at most, and memory in proportion to m while it's
 checked. So with every pair suggested, the time grows about as the square of the group's size: it was
 0.2 seconds for 1,000 records, 1 for 2,000 and 5 for 4,000. One group of 300,000 with 1.35 million
@@ -218,10 +273,8 @@ doesn't show pairs that are open already and would only stop being put off.
 
 ## What's proved
 
-These hold after any series of calls. An answer **stands**, with its latest reply, from when it's
-accepted until it's withdrawn. A pair is **settled** if its records are in one group or are known to
-differ. A suggested pair is **open** if it isn't settled and has no standing "unsure" answer of its
-own. [src/meaning.stet](src/meaning.stet) has the exact definitions, and the claims are in
+Stet's prover has checked that these hold after any series of calls.
+[src/meaning.stet](src/meaning.stet) has the exact definitions, and the claims are in
 [sameplace.stet](sameplace.stet), [src/foresight.stet](src/foresight.stet),
 [src/history.stet](src/history.stet) and [src/worlds.stet](src/worlds.stet).
 
@@ -268,24 +321,26 @@ own. [src/meaning.stet](src/meaning.stet) has the exact definitions, and the cla
 ### Where the proofs stop
 
 - The proofs don't cover running out of memory or time. If the system's memory limit, or `Limits` that
-  you set, stop an edit, **the survey may be closed, and all that it held lost.** [Use it](#use-it) says
-  how to tell and recover. A call that only reads leaves it open.
+  you set, stop an edit, **the survey may be closed, and all that it held lost.** A call that only reads
+  leaves it open. [If memory runs out](#if-memory-runs-out) says how to tell and recover.
 - If a refusal's chain doesn't fit in your memory limit, `answer` or `change` gives `AnswerLost` in
   its place. The answer or the change was still refused.
 - The proofs rely on the claims of Stet's own lists, maps and sorts.
 
 ## What's only tested
 
-- How many questions the order saves and how many slips are found, which depend on your scores, and
-  how long calls take.
-- That swapping the records of an "unsure" or a "different" answer hardly changes how long it takes to
+- Tests measure how many questions the order saves, how many slips are found and how long calls take.
+  The first two depend on your scores.
+- Swapping the records of an "unsure" or a "different" answer hardly changes how long it takes to
   withdraw or change it. The tests time that for 1,000 records, and compare the memory that each order
-  allocates for drawn groups of many shapes.
-- The wording of errors.
-- The Rust caller, the passing of values to and from Rust, and what a stopped call does to a survey.
-  `sh test/hosts.sh` runs those tests, and the examples above. They stop calls by `Limits`. The
-  system's own memory limit was only tried by hand.
+  allocates for random groups of many shapes.
+- Tests check the wording of errors.
+- Tests in Rust cover the small caller, the passing of values to and from Rust, and what a stopped call
+  does to a survey. `sh test/hosts.sh` runs them, and the two programs above. They stop calls by
+  `Limits`. The system's own memory limit was only tried by hand.
 
 The tests also compare the library with a model that tries every way of giving six records their
 places. Longer runs with 24 records compare it with a plain search, with a survey that never had the
 withdrawn answers or the old replies, and with what really withdrawing each answer does.
+
+To check everything, run `stet prove --thorough` and then `stet test --thorough --scripts`.
