@@ -92,6 +92,9 @@ pub fn weigh_group(
     member => (member, Cut.around(member, knowledge, suggestions, likely)),
   )
 
+  // Nothing has been folded yet.
+  prove every part, cut in cuts { cut.is_of([], part, knowledge, suggestions.scores, likely) }
+
   var weighed = List<Suspect>()
   links = trees.spanning(knowledge, root)
   for at, link in reverse links {
