@@ -63,8 +63,6 @@ proof fn folding_keeps_cuts(
   (link, earlier, now) = (links[at], links[at + 1..], links[at..])
   prove every part, cut in after { cut.is_of(now, part, knowledge, scores, likely) } by {
     if part == link.to {
-      prove before[link.to].is_of(earlier, link.to, knowledge, scores, likely)
-
       // The two parts share no record, so what crosses the whole crosses just one of them.
       prove every a: RecordId, b: RecordId {
         crosses(now, part, a, b)

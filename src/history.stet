@@ -134,8 +134,6 @@ proof fn weigh_the_same(one: Survey, other: Survey, likely: Int, answer: Answer,
   )
   (these, those) = (one.questions.suggestions.scores, other.questions.suggestions.scores)
   permutation_of_equal_maps(these, those)
-  prove count_across(one.standing(), these, likely, answer, is_alike)
-    == count_across(one.standing(), those, likely, answer, is_alike)
   prove count_across(one.standing(), those, likely, answer, is_alike)
     == count_across(other.standing(), those, likely, answer, is_alike)
 }

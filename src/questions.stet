@@ -184,7 +184,6 @@ pub fn Questions.requeue(edit self, take pairs: TouchedPairs, knowledge: Knowled
   }
 
   while pairs.next_batch(@suggestions) is some(batch) {
-    invariant identical(@suggestions.scores, scores)
     invariant every each: Pair {
       if pairs.has(each, scores) { scores.has(each) }
     }
@@ -199,7 +198,6 @@ pub fn Questions.requeue(edit self, take pairs: TouchedPairs, knowledge: Knowled
 
     spec before = self
     for at, pair in batch {
-      invariant identical(@suggestions.scores, scores)
       invariant every each, _ in scores {
         @is_queued(each, answers)
           == (before.is_queued(each, answers)
